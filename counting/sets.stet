@@ -1,15 +1,38 @@
 // Works out how many items each region has. A region is the items that are in certain sets and in
 // none of the others.
 
-// Names a region by the positions of the sets that it's in, in rising order.
+part from_items, from_counts
+
+// Names a region or an overlap by the positions of its sets, in rising order.
 pub type Members = List<Int>
 
-pub type SetsError = repeated_name(Text)
+pub type SetsError =
+  | repeated_name(Text)
+  // A count names no sets.
+  | no_sets
+  // A set is named in an overlap, but has no count of its own.
+  | no_size(Text)
+  | negative_count(List<Text>)
+  // These sets are listed twice, with different counts.
+  | two_counts(List<Text>)
+  // These sets have fewer items in common than the overlaps with further sets need.
+  | too_few(List<Text>)
+  // These sets aren't listed together, but share items with a further set.
+  | unlisted(List<Text>)
+  // The number of distinct items doesn't fit in an Int.
+  | too_many_items
 
 pub SetsError is Shown {
   fn text(self) -> Text {
     match self {
       :repeated_name(name) => "two sets are named {name}"
+      :no_sets => "a count names no sets"
+      :no_size(name) => "{name} is in an overlap, but has no count of its own"
+      :negative_count(names) => "the count for {names.join(" & ")} is negative"
+      :two_counts(names) => "{names.join(" & ")} has two different counts"
+      :too_few(names) => "the count for {names.join(" & ")} is too small for its overlaps with other sets (an overlap that isn't listed is empty)"
+      :unlisted(names) => "{names.join(" & ")} has no count, but a part of it has items"
+      :too_many_items => "the number of distinct items doesn't fit in an Int"
     }
   }
 }
@@ -24,84 +47,3 @@ pub type Sets {
 }
   claim @total == @counts.values().sum()
   claim every _, count in @counts { count > 0 }
-
-// Takes each set's name and its items. An item that a set lists twice counts once.
-pub fn Sets.from_items<Item: Key + Copy + Owned>(sets: [(Text, List<Item>)]) -> Sets
-    fails SetsError {
-  claim succeeds == every i in 0..sets.size {
-    every j in 0..i { sets[i].0 != sets[j].0 }
-  }
-
-  claim if succeeds { result.names == sets.map(set => set.0) }
-  claim if succeeds { result.total == distinct_items(sets).size }
-  claim if succeeds {
-    every members: Members {
-      (result.counts.get(members) else 0)
-        == distinct_items(sets).count(item => home_of(sets, item) == members)
-    }
-  }
-
-  for i, (name, _) in sets {
-    if sets[..i].any(earlier => earlier.0 == name) { fail SetsError.repeated_name(name) }
-  }
-
-  homes = find_homes(sets)
-  Sets { names: sets.map(set => set.0), counts: tally(homes), total: homes.size }
-}
-
-// Returns each distinct item's region.
-fn find_homes<Item: Key + Copy + Owned>(sets: [(Text, List<Item>)]) -> Map<Item, Members> {
-  claim result.keys() == distinct_items(sets)
-  claim every item: Item { (result.get(item) else []) == home_of(sets, item) }
-
-  var homes = Map<Item, Members>()
-  for position, (_, items) in sets {
-    invariant homes.keys() == distinct_items(sets[..position])
-    invariant every item: Item { (homes.get(item) else []) == home_of(sets[..position], item) }
-
-    for at, item in items {
-      invariant homes.keys() == with_new(distinct_items(sets[..position]), items[..at])
-      invariant every other: Item {
-        (homes.get(other) else [])
-          == home_of(sets[..position], other) + if items[..at].has(other) { [position] } else { [] }
-      }
-
-      edit members = homes.get_or_insert(item, [])
-      if members.last() != position { members.push(position) }
-    }
-  }
-
-  homes
-}
-
-fn tally<Item: Key + Copy + Owned>(homes: Map<Item, Members>) -> Map<Members, Int> {
-  claim result.values().sum() == homes.size
-  claim every _, count in result { count > 0 }
-  claim every members: Members {
-    (result.get(members) else 0) == homes.values().count(home => home == members)
-  }
-
-  var counts = Map<Members, Int>()
-  for _, members in homes { counts.increment(members) }
-  counts
-}
-
-// The positions of the sets that have an item.
-spec fn home_of<Item: Exact + Equal>(sets: [(Text, List<Item>)], item: Item) -> [Int] {
-  claim every position in result { 0 <= position < sets.size }
-
-  last = sets.last() else return []
-  home_of(sets[..sets.size - 1], item) + if last.1.has(item) { [sets.size - 1] } else { [] }
-}
-
-// Every item that's in some set, once.
-spec fn distinct_items<Item: Exact + Equal>(sets: [(Text, List<Item>)]) -> [Item] {
-  last = sets.last() else return []
-  with_new(distinct_items(sets[..sets.size - 1]), last.1)
-}
-
-spec fn with_new<Item: Exact + Equal>(seen: [Item], items: [Item]) -> [Item] {
-  last = items.last() else return seen
-  before = with_new(seen, items[..items.size - 1])
-  if before.has(last) { before } else { before + [last] }
-}

@@ -1,0 +1,156 @@
+// Works out the regions of sets for which only the sizes and overlaps are known.
+
+part of sets
+
+// Takes the size of each set, as in (["tea"], 12), and how many items some sets have in common, as
+// in (["tea", "coffee"], 5). Each count includes the items that are in other sets too. An overlap
+// that isn't listed is empty.
+pub fn Sets.from_counts(counts: [(List<Text>, Int)]) -> Sets fails SetsError {
+  // The regions are a way for all of the counts to be true at once, so none contradicts another.
+  claim if succeeds {
+    every (named, count) in counts {
+      (every name in named { result.names.has(name) })
+        and items_in_all(result.counts, members_of(result.names, named)) == count
+    }
+  }
+
+  var names = List<Text>()
+  for (named, _) in counts {
+    if named is [name] { names.push_unique(name) }
+  }
+
+  overlaps = read_overlaps(names, counts)
+  refuse_gaps(names, overlaps)
+  (regions, total) = split_into_regions(names, overlaps)
+  Sets { names, counts: regions, total }
+}
+
+fn read_overlaps(names: [Text], counts: [(List<Text>, Int)]) -> Map<Members, Int> {
+  claim if succeeds {
+    every (named, count) in counts {
+      (every name in named { names.has(name) }) and result.get(members_of(names, named)) == count
+    }
+  }
+
+  claim if succeeds {
+    every members, _ in result { is_rising(members) }
+  }
+
+  var overlaps = Map<Members, Int>()
+  for (named, count) in counts {
+    if named.is_empty() { fail SetsError.no_sets }
+    if named.first_where(name => not names.has(name)) is some(name) { fail SetsError.no_size(name) }
+    if count < 0 { fail SetsError.negative_count(named) }
+
+    members = members_of(names, named)
+    if overlaps.get(members) is some(earlier) and earlier != count {
+      fail SetsError.two_counts(named)
+    }
+
+    overlaps[members] = count
+  }
+
+  overlaps
+}
+
+// If some sets share an item, then so do any of them, so those overlaps have to be listed too. It's
+// enough to leave out one set at a time, since each overlap that's found is checked in its turn.
+fn refuse_gaps(names: [Text], overlaps: Map<Members, Int>) {
+  for members, count in overlaps {
+    if count == 0 or members.size == 1 { continue }
+    for left_out in members {
+      others = members.filter(member => member != left_out)
+      if not overlaps.has(others) { fail SetsError.unlisted(names_of(names, others)) }
+    }
+  }
+}
+
+// Returns the regions that have items, and their total. Starting with the overlaps of the most
+// sets, each region gets the items of its overlap that no earlier region has.
+fn split_into_regions(names: [Text], overlaps: Map<Members, Int>) -> (Map<Members, Int>, Int) {
+  proved require every members, _ in overlaps { is_rising(members) }
+
+  claim if succeeds {
+    every members, count in overlaps { items_in_all(result.0, members) == count }
+  }
+
+  claim if succeeds { result.1 == result.0.values().sum() }
+  claim if succeeds {
+    every _, count in result.0 { count > 0 }
+  }
+
+  var regions = Map<Members, Int>(), total = 0
+  order = overlaps.keys().sorted_by(members => -members.size)
+  for at, members in order {
+    invariant every done in order[..at] { items_in_all(regions, done) == overlaps[done] }
+    invariant every region, count in regions { order[..at].has(region) and count > 0 }
+    invariant total == regions.values().sum()
+
+    // This region is part of no earlier overlap, so their counts stay right.
+    prove every i in 0..at { not is_among(order[i], members) } by {
+      only_itself_is_as_large(order[i], members)
+    }
+
+    left = overlaps[members] - shared_by(regions, members)
+    if left < 0 { fail SetsError.too_few(names_of(names, members)) }
+    if left > 0 {
+      total = total.checked_add(left) else fail SetsError.too_many_items
+      regions[members] = left
+    }
+  }
+
+  (regions, total)
+}
+
+fn shared_by(regions: Map<Members, Int>, members: Members) -> Int {
+  claim result == items_in_all(regions, members)
+
+  regions.map((region, count) => if is_among(members, region) { count } else { 0 }).sum()
+}
+
+fn members_of(names: [Text], named: [Text]) -> Members {
+  claim is_rising(result)
+  claim every i: Int {
+    result.has(i) == (0 <= i < names.size and named.has(names[i]))
+  }
+
+  var members = List<Int>()
+  for position, name in names {
+    if named.has(name) { members.push(position) }
+  }
+
+  members
+}
+
+pub fn names_of(names: [Text], members: Members) -> List<Text> {
+  members.map(member => names[member])
+}
+
+fn is_among(some_sets: Members, members: Members) -> Bool { some_sets.all(set => members.has(set)) }
+
+// How many items are in all of some sets, whatever other sets they're in.
+spec fn items_in_all(regions: Map<Members, Int>, sets: [Int]) -> Int {
+  regions.entry_list()
+    .sum(region => if sets.all(set => region.key.has(set)) { region.value } else { 0 })
+}
+
+spec fn is_rising(members: [Int]) -> Bool {
+  every i in 0..members.size {
+    every j in 0..i { members[j] < members[i] }
+  }
+}
+
+proof fn only_itself_is_as_large(inner: [Int], outer: [Int]) {
+  require is_rising(inner), is_rising(outer)
+  claim if inner.all(set => outer.has(set)) { inner == outer or inner.size < outer.size }
+
+  if inner.size > 0 and outer.size > 0 {
+    rest = if inner[inner.size - 1] == outer[outer.size - 1] {
+      inner[..inner.size - 1]
+    } else {
+      inner
+    }
+
+    only_itself_is_as_large(rest, outer[..outer.size - 1])
+  }
+}
