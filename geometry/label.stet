@@ -1,0 +1,91 @@
+// Finds the roomiest point of a face. The largest circle that fits in a face touches one of its
+// edges, so it's enough to search along those. Unlike a search over a grid, that's as quick and as
+// sure for a thin crescent as for a whole disc.
+
+import math { pi }
+import ../counting/sets { Members }
+import ./disc { Disc, Point, heading }
+import ./faces { Edge, Face }
+
+// The room is the radius of a circle around the point that stays inside the face.
+pub data Spot { point: Point, room: F64 }
+
+// Each round tries this many angles on either side of the best so far, and then looks closer.
+const steps = 6
+const rounds = 4
+
+// Rounding mustn't choose between spots that are as good as each other, as all around a ring.
+const noticeably_more = 1.0 + 1e-9
+
+// The room is 0 if no point was found in the face.
+pub fn roomiest_spot(discs: [Disc], members: Members, face: Face) -> Spot {
+  is_member = List.filled_by(discs.size, position => members.has(position))
+  var best = Spot { point: discs[members[0]].center, room: 0.0 }
+  for edge in face.edges {
+    // A long edge may pass several roomy places, so it's searched in stretches, the middle one
+    // first.
+    count = 1 + 2 * [0.5, 1.0, 1.5].count(half_turns => edge.arc.sweep > half_turns * pi)
+    sweep = edge.arc.sweep / F64(count)
+    for i in 0..count {
+      middle = edge.arc.start + (F64((i + count / 2) % count) + 0.5) * sweep
+      spot = best_along(discs, is_member, edge, middle, sweep)
+      if spot.room > best.room * noticeably_more { best = spot }
+    }
+  }
+
+  best
+}
+
+fn best_along(discs: [Disc], is_member: [Bool], edge: Edge, middle: F64, sweep: F64) -> Spot {
+  var angle = middle, reach = sweep / 2.0
+  var best = spot_touching(discs, is_member, edge, angle)
+  for _ in 0..rounds {
+    around = angle
+    reach /= F64(steps + 1)
+    for step in -steps..=steps {
+      tried = around + F64(step) * reach
+      spot = spot_touching(discs, is_member, edge, tried)
+      if spot.room > best.room * noticeably_more {
+        best = spot
+        angle = tried
+      }
+    }
+  }
+
+  // The search only proposes a point. Its room is measured afresh, whatever rounding did there.
+  Spot { point: best.point, room: room_at(discs, is_member, best.point) }
+}
+
+// Grows a circle from the edge's point at this angle into the face, until it meets another rim.
+fn spot_touching(discs: [Disc], is_member: [Bool], edge: Edge, angle: F64) -> Spot {
+  own = discs[edge.arc.disc]
+  outward = heading(angle)
+  start = own.center + outward * own.radius
+  inward = outward * -edge.side
+  var room = if edge.side > 0.0 { own.radius } else { F64.infinity() }
+  for position, disc in discs {
+    if disc == own or disc.radius == 0.0 { continue }
+
+    // This solves for the radius at which the two circles are tangent.
+    side = if is_member[position] { 1.0 } else { -1.0 }
+    offset = start - disc.center
+    depth = side * (disc.radius * disc.radius - offset.length_squared())
+    approach = 2.0 * (disc.radius + side * inward.dot(offset))
+    if depth <= 0.0 { return Spot { point: start, room: 0.0 } }
+    if approach > 0.0 { room = min(room, depth / approach) }
+  }
+
+  Spot { point: start + inward * room, room }
+}
+
+// Returns the distance to the nearest rim, or a negative number if the point is outside the face.
+fn room_at(discs: [Disc], is_member: [Bool], point: Point) -> F64 {
+  var room = F64.infinity()
+  for position, disc in discs {
+    if disc.radius == 0.0 and not is_member[position] { continue }
+    depth = disc.radius - (point - disc.center).length()
+    room = min(room, if is_member[position] { depth } else { -depth })
+  }
+
+  room
+}
