@@ -89,23 +89,14 @@ pub fn Span.excess(self, distance: F64) -> F64 { distance - distance.clamp(@near
 
 // Where two circles look best: their overlap is exact, and rims that shouldn't cross are well
 // clear.
-pub fn Cluster.ideal_span(self, a: Size, b: Size) -> Span { @span(a, b, 0.15, 1.0) }
-
-// Where two circles are at least apart, nested or crossing as their sets are.
-pub fn Cluster.loose_span(self, a: Size, b: Size) -> Span { @span(a, b, 0.01, 0.2) }
-
-// The margin is a share of the smaller radius. The pull is how far the limits for circles that
-// cross are moved, from just touching to the ideal distance.
-fn Cluster.span(self, a: Size, b: Size, margin: F64, pull: F64) -> Span {
-  inside = (@radii[a] - @radii[b]).abs()
-  outside = @radii[a] + @radii[b]
-  gap = margin * min(@radii[a], @radii[b])
+pub fn Cluster.ideal_span(self, a: Size, b: Size) -> Span {
+  gap = 0.15 * min(@radii[a], @radii[b])
   match @ties[a][b] {
-    :apart => Span { near: outside + gap, far: F64.infinity() }
-    :nested => Span { near: 0.0, far: max(inside - gap, inside / 2.0) }
-    :crossing(ideal) => Span {
-      near: ideal - (ideal - inside) * (1.0 - pull),
-      far: ideal + (outside - ideal) * (1.0 - pull),
+    :apart => Span { near: @radii[a] + @radii[b] + gap, far: F64.infinity() }
+    :nested => {
+      touching = (@radii[a] - @radii[b]).abs()
+      Span { near: 0.0, far: max(touching - gap, touching / 2.0) }
     }
+    :crossing(ideal) => Span { near: ideal, far: ideal }
   }
 }

@@ -1,0 +1,117 @@
+// Finds the arrangement of a cluster whose regions come closest to their wanted sizes.
+
+import random
+import vectors { vec2 }
+import ../counting/sets { Members }
+import ../geometry/disc { Disc, Point }
+import ../geometry/faces { Face, find_faces }
+import ./cluster { Cluster }
+import ./least_squares { Residual, Slope, minimize, sum_of_squares }
+import ./place { place, placing_order }
+
+// What a missing or false region adds to a score, however small the region is.
+const fault_cost = 0.002
+
+// Refining only finds the best arrangement near its start, so this tries several starts. The same
+// cluster always gets the same answer.
+pub fn arrange(cluster: Cluster) -> List<Disc> {
+  var rng = random.new(0)
+  var best = List<Point>(), best_score = F64.infinity()
+  for attempt in 0..attempts_for(cluster.size()) {
+    biases = List.filled_by(cluster.size(), _ => rng.normal().exp())
+    placed = place(cluster, placing_order(cluster, attempt % cluster.size(), biases))
+
+    // Relaxing usually helps, but it leads many starts to the same place.
+    start = if attempt % 2 == 0 { relax(cluster, placed) } else { placed }
+
+    // Refining can lose a small region that the start had, so the start competes too.
+    for centers in [copy start, refine(cluster, start)] {
+      centers_score = score(cluster, centers)
+      if centers_score < best_score {
+        best = centers
+        best_score = centers_score
+      }
+    }
+
+    if best_score < 1e-12 { break }
+  }
+
+  cluster.discs(best)
+}
+
+// The work of one attempt grows faster than the square of the number of circles.
+fn attempts_for(circles: Size) -> Int { (1500 / circles / circles).clamp(1, 24) }
+
+// Brings every pair as near as it can to its ideal distance.
+fn relax(cluster: Cluster, take start: List<Point>) -> List<Point> {
+  minimize(start, smallest_set(cluster), centers => pair_residuals(cluster, centers))
+}
+
+// Brings every region as near as it can to its wanted size.
+fn refine(cluster: Cluster, take start: List<Point>) -> List<Point> {
+  minimize(start, smallest_set(cluster), centers => {
+    discs = cluster.discs(centers)
+    region_residuals(cluster, discs, find_faces(discs))
+  })
+}
+
+fn smallest_set(cluster: Cluster) -> F64 {
+  F64(
+    List.filled_by(cluster.size(), i => cluster.shared[i][i]).min()
+      else panic("a cluster has a circle")
+  )
+}
+
+// It's 0 for a perfect picture.
+fn score(cluster: Cluster, centers: [Point]) -> F64 {
+  discs = cluster.discs(centers)
+  faces = find_faces(discs)
+  faults = faces.count((members, _) => not cluster.regions.has(members))
+    + cluster.regions.count((members, _) => not faces.has(members))
+  sum_of_squares(region_residuals(cluster, discs, faces)) / F64(cluster.regions.values().sum())
+    + fault_cost * F64(faults)
+}
+
+fn pair_residuals(cluster: Cluster, centers: [Point]) -> List<Residual> {
+  var residuals = List<Residual>()
+  for a in 0..centers.size {
+    for b in 0..a {
+      offset = centers[a] - centers[b]
+      span = cluster.ideal_span(a, b)
+      distance = offset.length()
+      if span.near < distance < span.far { continue }
+
+      // Any direction will do to part two circles that have the same center.
+      rate = offset.normalize() else vec2(1.0, 0.0)
+      slopes: List<Slope> = [Slope { point: a, rate }, Slope { point: b, rate: -rate }]
+      residuals.push(Residual { value: span.excess(distance), slopes })
+    }
+  }
+
+  residuals
+}
+
+// Compares the square roots of the areas. Comparing the areas themselves would let large regions
+// crush small ones, and would hardly mind a sliver that should be empty.
+fn region_residuals(cluster: Cluster, discs: [Disc], faces: Map<Members, Face>) -> List<Residual> {
+  var residuals = List<Residual>()
+  for members, face in faces {
+    wanted = F64(cluster.regions.get(members) else 0).sqrt()
+    area = face.area(discs)
+    if area <= 0.0 {
+      residuals.push(Residual { value: -wanted })
+      continue
+    }
+
+    drawn = area.sqrt()
+    slopes =
+      face.edges.map(edge => Slope { point: edge.arc.disc, rate: edge.growth() * (0.5 / drawn) })
+    residuals.push(Residual { value: drawn - wanted, slopes })
+  }
+
+  for members, count in cluster.regions {
+    if not faces.has(members) { residuals.push(Residual { value: -F64(count).sqrt() }) }
+  }
+
+  residuals
+}
