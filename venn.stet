@@ -1,9 +1,93 @@
 // Sizes and positions circles so that their overlaps approximate those of some sets, and reports
 // every region that the picture gets wrong.
+//
+//     sets = venn.Sets.from_counts([(["tea"], 120), (["coffee"], 200), (["tea", "coffee"], 45)])
+//     diagram = venn.lay_out(sets, venn.Canvas { width: 600.0, height: 400.0 })
+//     for region in diagram.wrong_regions() { Log.line("{region}") }
 
 pub module
 
-import ./counting/sets
+import ./counting/sets as counting
+import ./layout/canvas as drawing
+import ./report
 
-pub type Sets = sets.Sets
-pub type SetsError = sets.SetsError
+pub type Sets = counting.Sets
+pub type SetsError = counting.SetsError
+pub type Canvas = drawing.Canvas
+pub type Region = report.Region
+pub type Label = report.Label
+pub type Fault = report.Fault
+
+pub data Options {
+  // A region is the wrong size if it's off by more than this share of its wanted size.
+  tolerance: F64 = 0.05,
+  // A region can't be seen unless it's this wide somewhere, in the canvas's units. The default is a
+  // thousandth of the canvas's shorter side.
+  min_width: F64? = none,
+}
+
+pub data Circle { name: Text, x: F64, y: F64, radius: F64 }
+
+pub data Diagram {
+  // There's one for each set, in order. An empty set's has a radius of 0.
+  circles: List<Circle>,
+  // These are all the regions that have items or are drawn, starting with those of the fewest sets.
+  regions: List<Region>,
+  // The area of the canvas that stands for one item. It's 0 if there are no items.
+  area_per_item: F64,
+}
+
+pub type LayoutError = bad_canvas | bad_tolerance | bad_min_width
+
+pub LayoutError is Shown {
+  fn text(self) -> Text {
+    match self {
+      :bad_canvas => "the canvas needs sides from 1e-100 to 1e100, and padding of 0 or more that leaves a millionth of its longer side each way"
+      :bad_tolerance => "the tolerance has to be 0 or more"
+      :bad_min_width => "min_width has to be 0 or more"
+    }
+  }
+}
+
+// Circles often can't show four or more sets truly, nor even three, so look at `wrong_regions`.
+// The same arguments always give the same diagram.
+pub fn lay_out(sets: Sets, canvas: Canvas, options: Options = Options {}) -> Diagram
+    fails LayoutError {
+  claim if succeeds { result.regions.sum(region => region.wanted) == sets.total }
+  claim if succeeds {
+    every region in result.regions { report.is_judged_fairly(region, options.tolerance) }
+  }
+
+  claim if succeeds {
+    every members, count in sets.counts {
+      any region in result.regions {
+        region.sets == counting.names_of(sets.names, members) and region.wanted == count
+      }
+    }
+  }
+
+  if not canvas.is_usable() { fail LayoutError.bad_canvas }
+  if not (options.tolerance >= 0.0) { fail LayoutError.bad_tolerance }
+  min_width = options.min_width else (min(canvas.width, canvas.height) / 1000.0)
+  if not (min_width >= 0.0) { fail LayoutError.bad_min_width }
+
+  picture = drawing.draw(sets, canvas)
+  circles = List.filled_by(sets.names.size, i => {
+    disc = picture.discs[i]
+    Circle { name: sets.names[i], x: disc.center.x, y: disc.center.y, radius: disc.radius }
+  })
+
+  regions = report.compare(sets, report.measure(picture, min_width), options.tolerance)
+  Diagram { circles, regions, area_per_item: picture.area_per_item }
+}
+
+// Returns the regions that are missing, drawn though empty, or the wrong size.
+pub fn Diagram.wrong_regions(self) -> List<Region> {
+  claim every region in @regions {
+    if region.fault is not none {
+      any wrong in result { identical(wrong, region) }
+    }
+  }
+
+  @regions.filter(region => region.fault is not none)
+}
