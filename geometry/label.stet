@@ -17,9 +17,15 @@ const rounds = 4
 // Rounding mustn't choose between spots that are as good as each other, as all around a ring.
 const noticeably_more = 1.0 + 1e-9
 
+// A disc whose rim bounds a face. The side is 1 if the face is inside it, and -1 if it's outside.
+data Wall { disc: Disc, side: F64 }
+
 // The room is 0 if no point was found in the face.
 pub fn roomiest_spot(discs: [Disc], members: Members, face: Face) -> Spot {
   is_member = List.filled_by(discs.size, position => members.has(position))
+  var walls = List<Wall>()
+  for edge in face.edges { walls.push_unique(wall_at(discs, edge)) }
+
   var best = Spot { point: discs[members[0]].center, room: 0.0 }
   for edge in face.edges {
     // A long edge may pass several roomy places, so it's searched in stretches, the middle one
@@ -28,23 +34,30 @@ pub fn roomiest_spot(discs: [Disc], members: Members, face: Face) -> Spot {
     sweep = edge.arc.sweep / F64(count)
     for i in 0..count {
       middle = edge.arc.start + (F64((i + count / 2) % count) + 0.5) * sweep
-      spot = best_along(discs, is_member, edge, middle, sweep)
-      if spot.room > best.room * noticeably_more { best = spot }
+      point = best_along(walls, wall_at(discs, edge), middle, sweep)
+
+      // The search only proposes a point. Its room is measured afresh, against every disc.
+      room = room_at(discs, is_member, point)
+      if room > best.room * noticeably_more { best = Spot { point, room } }
     }
   }
 
   best
 }
 
-fn best_along(discs: [Disc], is_member: [Bool], edge: Edge, middle: F64, sweep: F64) -> Spot {
+fn wall_at(discs: [Disc], edge: Edge) -> Wall {
+  Wall { disc: discs[edge.arc.disc], side: edge.side }
+}
+
+fn best_along(walls: [Wall], own: Wall, middle: F64, sweep: F64) -> Point {
   var angle = middle, reach = sweep / 2.0
-  var best = spot_touching(discs, is_member, edge, angle)
+  var best = spot_touching(walls, own, angle)
   for _ in 0..rounds {
     around = angle
     reach /= F64(steps + 1)
     for step in -steps..=steps {
       tried = around + F64(step) * reach
-      spot = spot_touching(discs, is_member, edge, tried)
+      spot = spot_touching(walls, own, tried)
       if spot.room > best.room * noticeably_more {
         best = spot
         angle = tried
@@ -52,22 +65,20 @@ fn best_along(discs: [Disc], is_member: [Bool], edge: Edge, middle: F64, sweep: 
     }
   }
 
-  // The search only proposes a point. Its room is measured afresh, whatever rounding did there.
-  Spot { point: best.point, room: room_at(discs, is_member, best.point) }
+  best.point
 }
 
-// Grows a circle from the edge's point at this angle into the face, until it meets another rim.
-fn spot_touching(discs: [Disc], is_member: [Bool], edge: Edge, angle: F64) -> Spot {
-  own = discs[edge.arc.disc]
+// Grows a circle from one wall's point at this angle into the face, until it meets another wall.
+fn spot_touching(walls: [Wall], own: Wall, angle: F64) -> Spot {
   outward = heading(angle)
-  start = own.center + outward * own.radius
-  inward = outward * -edge.side
-  var room = if edge.side > 0.0 { own.radius } else { F64.infinity() }
-  for position, disc in discs {
-    if disc == own or disc.radius == 0.0 { continue }
+  start = own.disc.center + outward * own.disc.radius
+  inward = outward * -own.side
+  var room = if own.side > 0.0 { own.disc.radius } else { F64.infinity() }
+  for wall in walls {
+    Wall { disc, side } = wall
+    if disc == own.disc { continue }
 
     // This solves for the radius at which the two circles are tangent.
-    side = if is_member[position] { 1.0 } else { -1.0 }
     offset = start - disc.center
     depth = side * (disc.radius * disc.radius - offset.length_squared())
     approach = 2.0 * (disc.radius + side * inward.dot(offset))
