@@ -2,9 +2,9 @@
 // nothing on trust from the code that arranged them.
 
 import ./counting/sets { Members, Sets, names_of }
+import ./geometry/disc { Disc }
 import ./geometry/faces { find_faces }
 import ./geometry/label { roomiest_spot }
-import ./layout/canvas { Picture }
 
 // A label that stays within `room` of this point is wholly inside its region.
 pub data Label { x: F64, y: F64, room: F64 }
@@ -44,13 +44,13 @@ pub Region is Shown {
 pub data Drawn { size: F64, label: Label? }
 
 // Returns every region that has any area. Only those that are min_width wide somewhere get a label.
-pub fn measure(picture: Picture, min_width: F64) -> Map<Members, Drawn> {
+pub fn measure(discs: [Disc], area_per_item: F64, min_width: F64) -> Map<Members, Drawn> {
   var drawn = Map<Members, Drawn>()
-  for members, face in find_faces(picture.discs) {
-    area = face.area(picture.discs)
+  for members, face in find_faces(discs) {
+    area = face.area(discs)
     if area <= 0.0 { continue }
 
-    spot = roomiest_spot(picture.discs, members, face)
+    spot = roomiest_spot(discs, members, face)
     is_visible = spot.room > 0.0 and 2.0 * spot.room >= min_width
     label: Label? = if is_visible {
       Label { x: spot.point.x, y: spot.point.y, room: spot.room }
@@ -58,7 +58,7 @@ pub fn measure(picture: Picture, min_width: F64) -> Map<Members, Drawn> {
       none
     }
 
-    drawn[members] = Drawn { size: area / picture.area_per_item, label }
+    drawn[members] = Drawn { size: area / area_per_item, label }
   }
 
   drawn

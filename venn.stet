@@ -7,7 +7,9 @@
 
 pub module
 
+import vectors { vec2 }
 import ./counting/sets as counting
+import ./geometry/disc { Disc }
 import ./layout/canvas as drawing
 import ./report
 
@@ -24,6 +26,10 @@ pub data Options {
   // A region can't be seen unless it's this wide somewhere, in the canvas's units. The default is a
   // thousandth of the canvas's shorter side.
   min_width: F64? = none,
+}
+
+fn Options.min_width_on(self, canvas: Canvas) -> F64 {
+  @min_width else (min(canvas.width, canvas.height) / 1000.0)
 }
 
 pub data Circle { name: Text, x: F64, y: F64, radius: F64 }
@@ -53,6 +59,11 @@ pub LayoutError is Shown {
 // The same arguments always give the same diagram.
 pub fn lay_out(sets: Sets, canvas: Canvas, options: Options = Options {}) -> Diagram
     fails LayoutError {
+  // Any sets can be laid out, however badly circles suit them.
+  claim succeeds
+    == (canvas.is_usable() and options.tolerance >= 0.0 and (options.min_width else 0.0) >= 0.0)
+
+  claim if succeeds { result.circles.map(circle => circle.name) == sets.names }
   claim if succeeds { result.regions.sum(region => region.wanted) == sets.total }
   claim if succeeds {
     every region in result.regions { report.is_judged_fairly(region, options.tolerance) }
@@ -66,9 +77,21 @@ pub fn lay_out(sets: Sets, canvas: Canvas, options: Options = Options {}) -> Dia
     }
   }
 
+  // Whatever the returned circles are measured to leave out, or to make up, is reported.
+  claim if succeeds {
+    drawn =
+      report.measure(discs_of(result.circles), result.area_per_item, options.min_width_on(canvas))
+    every members in sets.counts.keys() + drawn.keys() {
+      sets.counts.has(members) == drawn.has(members) or any region in result.regions {
+        region.sets == counting.names_of(sets.names, members)
+          and region.fault is some(:missing | :drawn_though_empty)
+      }
+    }
+  }
+
   if not canvas.is_usable() { fail LayoutError.bad_canvas }
   if not (options.tolerance >= 0.0) { fail LayoutError.bad_tolerance }
-  min_width = options.min_width else (min(canvas.width, canvas.height) / 1000.0)
+  min_width = options.min_width_on(canvas)
   if not (min_width >= 0.0) { fail LayoutError.bad_min_width }
 
   picture = drawing.draw(sets, canvas)
@@ -77,12 +100,18 @@ pub fn lay_out(sets: Sets, canvas: Canvas, options: Options = Options {}) -> Dia
     Circle { name: sets.names[i], x: disc.center.x, y: disc.center.y, radius: disc.radius }
   })
 
-  regions = report.compare(sets, report.measure(picture, min_width), options.tolerance)
+  drawn = report.measure(discs_of(circles), picture.area_per_item, min_width)
+  regions = report.compare(sets, drawn, options.tolerance)
   Diagram { circles, regions, area_per_item: picture.area_per_item }
+}
+
+fn discs_of(circles: [Circle]) -> List<Disc> {
+  circles.map(circle => Disc { center: vec2(circle.x, circle.y), radius: circle.radius })
 }
 
 // Returns the regions that are missing, drawn though empty, or the wrong size.
 pub fn Diagram.wrong_regions(self) -> List<Region> {
+  claim every wrong in result { wrong.fault is not none }
   claim every region in @regions {
     if region.fault is not none {
       any wrong in result { identical(wrong, region) }

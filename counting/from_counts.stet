@@ -123,6 +123,9 @@ fn members_of(names: [Text], named: [Text]) -> Members {
 }
 
 pub fn names_of(names: [Text], members: Members) -> List<Text> {
+  claim result.size == members.size
+  claim every i in 0..members.size { names.get(members[i]) == result[i] }
+
   members.map(member => names[member])
 }
 
