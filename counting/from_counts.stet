@@ -14,15 +14,33 @@ pub fn Sets.from_counts(counts: [(List<Text>, Int)]) -> Sets fails SetsError {
     }
   }
 
+  // Counts that were taken from real items are never refused, and give those items' regions.
+  claim every homes: List<Members> {
+    if are_counts_of(homes, set_names(counts), counts) {
+      succeeds and is_tally_of(homes, result.counts, result.total)
+    }
+  }
+
+  names = set_names(counts)
+  overlaps = read_overlaps(names, counts)
+  refuse_gaps(names, overlaps)
+  (regions, total) = split_into_regions(names, overlaps)
+  Sets { names, counts: regions, total }
+}
+
+fn set_names(counts: [(List<Text>, Int)]) -> List<Text> {
+  claim every name: Text {
+    result.has(name) == counts.any(((named, _)) => named == [name])
+  }
+
+  claim every i in 0..result.size { not result[..i].has(result[i]) }
+
   var names = List<Text>()
   for (named, _) in counts {
     if named is [name] { names.push_unique(name) }
   }
 
-  overlaps = read_overlaps(names, counts)
-  refuse_gaps(names, overlaps)
-  (regions, total) = split_into_regions(names, overlaps)
-  Sets { names, counts: regions, total }
+  names
 }
 
 fn read_overlaps(names: [Text], counts: [(List<Text>, Int)]) -> Map<Members, Int> {
@@ -34,6 +52,10 @@ fn read_overlaps(names: [Text], counts: [(List<Text>, Int)]) -> Map<Members, Int
 
   claim if succeeds {
     every members, _ in result { is_rising(members) }
+  }
+
+  claim every homes: List<Members> {
+    if are_counts_of(homes, names, counts) { succeeds and are_overlaps_of(homes, result) }
   }
 
   var overlaps = Map<Members, Int>()
@@ -56,6 +78,10 @@ fn read_overlaps(names: [Text], counts: [(List<Text>, Int)]) -> Map<Members, Int
 // If some sets share an item, then so do any of them, so those overlaps have to be listed too. It's
 // enough to leave out one set at a time, since each overlap that's found is checked in its turn.
 fn refuse_gaps(names: [Text], overlaps: Map<Members, Int>) {
+  claim every homes: List<Members> {
+    if are_overlaps_of(homes, overlaps) { succeeds }
+  }
+
   for members, count in overlaps {
     if count == 0 or members.size == 1 { continue }
     for left_out in members {
@@ -79,12 +105,19 @@ fn split_into_regions(names: [Text], overlaps: Map<Members, Int>) -> (Map<Member
     every _, count in result.0 { count > 0 }
   }
 
+  claim every homes: List<Members> {
+    if are_overlaps_of(homes, overlaps) { succeeds and is_tally_of(homes, result.0, result.1) }
+  }
+
   var regions = Map<Members, Int>(), total = 0
   order = overlaps.keys().sorted_by(members => -members.size)
   for at, members in order {
     invariant every done in order[..at] { items_in_all(regions, done) == overlaps[done] }
     invariant every region, count in regions { order[..at].has(region) and count > 0 }
     invariant total == regions.values().sum()
+    invariant every homes: List<Members> {
+      if are_overlaps_of(homes, overlaps) { is_tally_so_far(regions, total, homes, order[..at]) }
+    }
 
     // This region is part of no earlier overlap, so their counts stay right.
     prove every i in 0..at { not is_among(order[i], members) } by {
@@ -92,6 +125,26 @@ fn split_into_regions(names: [Text], overlaps: Map<Members, Int>) -> (Map<Member
     }
 
     left = overlaps[members] - shared_by(regions, members)
+    prove every homes: List<Members> {
+      if are_overlaps_of(homes, overlaps) { left == homes.count(home => home == members) }
+    } by {
+      prove every home in homes {
+        if is_among(members, home) { home == members or order[..at].has(home) }
+      } by {
+        only_itself_is_as_large(members, home)
+      }
+
+      overlap_is_done_or_own(homes, order[..at], members)
+    }
+
+    prove every homes: List<Members>, sets: Members {
+      done_in_all(homes, order[..at + 1], sets)
+        == done_in_all(homes, order[..at], sets)
+          + if is_among(sets, members) { homes.count(home => home == members) } else { 0 }
+    } by {
+      one_more_done(homes, order, at, sets)
+    }
+
     if left < 0 { fail SetsError.too_few(names_of(names, members)) }
     if left > 0 {
       total = total.checked_add(left) else fail SetsError.too_many_items
@@ -109,7 +162,7 @@ fn shared_by(regions: Map<Members, Int>, members: Members) -> Int {
 }
 
 fn members_of(names: [Text], named: [Text]) -> Members {
-  claim is_rising(result)
+  claim result == positions_of(names, named) and is_rising(result)
   claim every i: Int {
     result.has(i) == (0 <= i < names.size and named.has(names[i]))
   }
@@ -130,30 +183,3 @@ pub fn names_of(names: [Text], members: Members) -> List<Text> {
 }
 
 fn is_among(some_sets: Members, members: Members) -> Bool { some_sets.all(set => members.has(set)) }
-
-// How many items are in all of some sets, whatever other sets they're in.
-spec fn items_in_all(regions: Map<Members, Int>, sets: [Int]) -> Int {
-  regions.entry_list()
-    .sum(region => if sets.all(set => region.key.has(set)) { region.value } else { 0 })
-}
-
-spec fn is_rising(members: [Int]) -> Bool {
-  every i in 0..members.size {
-    every j in 0..i { members[j] < members[i] }
-  }
-}
-
-proof fn only_itself_is_as_large(inner: [Int], outer: [Int]) {
-  require is_rising(inner), is_rising(outer)
-  claim if inner.all(set => outer.has(set)) { inner == outer or inner.size < outer.size }
-
-  if inner.size > 0 and outer.size > 0 {
-    rest = if inner[inner.size - 1] == outer[outer.size - 1] {
-      inner[..inner.size - 1]
-    } else {
-      inner
-    }
-
-    only_itself_is_as_large(rest, outer[..outer.size - 1])
-  }
-}

@@ -1,7 +1,7 @@
 // Works out how many items each region has. A region is the items that are in certain sets and in
 // none of the others.
 
-part from_items, from_counts
+part from_items, from_counts, true_counts, lemmas
 
 // Names a region or an overlap by the positions of its sets, in rising order.
 pub type Members = List<Int>
