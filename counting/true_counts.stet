@@ -71,8 +71,4 @@ spec fn positions_of(names: [Text], named: [Text]) -> [Int] {
 // A claim about every list of items that fits the counts would say nothing if none ever did.
 pub proof fn some_counts_are_true() {
   claim are_counts_of([[0], [0, 1]], ["a", "b"], [(["a"], 2), (["b"], 1), (["b", "a"], 1)])
-
-  prove every members: Members {
-    if is_overlap_in(members, [0, 1]) { members == [0] or members == [1] or members == [0, 1] }
-  }
 }
