@@ -1,2 +1,65 @@
 # venn
-Sizes and positions circles so that their overlaps approximate the true overlaps of your sets, and reports every region that the picture gets wrong.
+Sizes and positions circles so that their overlaps approximate the true overlaps of your sets, and reports every region that the picture gets wrong. It returns numbers for you to draw, and uses no ports.
+
+Add it to your program with `stet add DIR charts/venn`, where DIR is this folder.
+
+```stet
+import charts/venn { Canvas, Sets }
+
+fn main() {
+  sets = Sets.from_counts([(["tea"], 120), (["coffee"], 200), (["tea", "coffee"], 45)])
+  diagram = venn.lay_out(sets, Canvas { width: 600.0, height: 400.0, padding: 10.0 })
+  for circle in diagram.circles {
+    Console.print("{circle.name}: {circle.x.round()}, {circle.y.round()}, r {circle.radius.round()}")
+  }
+
+  for region in diagram.regions { Console.print("{region}") }
+}
+```
+```text
+tea: 178, 200, r 147
+coffee: 379, 200, r 190
+tea only: wanted 75, drawn 75.0
+coffee only: wanted 155, drawn 155.0
+tea & coffee only: wanted 45, drawn 45.0
+```
+
+demo/ draws five audiences as SVG, with labels, and logs what the picture gets wrong. Build it with `stet build demo/main.stet -o tmp/demo`, and run `tmp/demo > tmp/audiences.svg`.
+
+## Calls
+| Call | What it does |
+|-|-|
+| `Sets.from_items([("tea", ["ann", "bo"]), ("coffee", ["bo"])])` | Takes the sets themselves. An item can be anything that can be a Map's key. |
+| `Sets.from_counts(counts)` | Takes each set's size and each overlap's, as above. It fails with a `SetsError` if they contradict one another. |
+| `venn.lay_out(sets, canvas)` | Returns a `Diagram`, with `circles`, `regions` and `area_per_item`. The origin is at the top left. It fails with a `LayoutError` if the canvas or an option is bad. |
+| `diagram.wrong_regions()` | Returns the regions that have a fault. |
+
+A count includes the items that are in other sets too. **An overlap that you don't list is empty,** so if some items are in three sets, list that overlap as well as its three pairs.
+
+## Regions
+A region is the items that are in certain sets and in no other. Each has its `sets`, the exact number of items `wanted`, and the number that its area stands for as `drawn`. If it can be seen, its `label` has a point and the `room` around that point. Circles often can't show three or more sets truly, so look at each region's `fault`:
+
+| Fault | When |
+|-|-|
+| `:missing` | It has items, but isn't drawn, or is nowhere as wide as `min_width`. |
+| `:drawn_though_empty` | It has no items, but is drawn, however small. |
+| `:wrong_size` | It's off by more than `tolerance` of its wanted size. |
+
+The tolerance is 5%, and `min_width` is a thousandth of the canvas's shorter side. To change them, call `venn.lay_out(sets, canvas, venn.Options { tolerance: 0.1, min_width: 2.0 })`.
+
+It's meant for a few sets, but has no limit. Five that overlap every way are laid out in about 2 ms, twelve in 50 ms and twenty in 2 s. Counting two million items takes 0.3 s. The time to read counts grows with their square: 4,000 take 0.07 s, and 32,000 take 4 s.
+
+## What's proved
+These hold for every call that returns. That no call panics is only tested.
+- From items, each region's count is exact, and the counts add up to the number of distinct items. The proof is checked for items that are Ints.
+- Counts are accepted only if some sets could have them all. If they were taken from real items (as many as a list can hold), and list every set and every overlap that has items, they're always accepted, and give those items' exact regions.
+- `lay_out` refuses no sets, and returns a circle for each. It lists every region that has items with its count, and the wanted sizes add up to the total.
+- Each region that the returned circles are measured to leave out or to make up is reported, and is among `wrong_regions`. A region with no fault has items, a label and a drawn size within the tolerance. Measuring the circles is only tested.
+
+## What's only tested
+The geometry is tested on generated sets and canvases, and against a slow way of measuring that shares no code with it.
+- Circle areas are proportional to set sizes, to 12 digits.
+- Every region of the circles is found, and its drawn size is its real area.
+- Each visible region has a label point, which is inside that region and no other.
+- The circles stay inside the padding, and unrelated clusters never touch.
+- Two sets are drawn to scale, and so are samples of up to six that circles can show. The search is local, so it may miss a better arrangement.
