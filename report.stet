@@ -88,18 +88,25 @@ pub fn compare(sets: Sets, drawn: Map<Members, Drawn>, tolerance: F64) -> List<R
   wanted = sets.counts.entry_list().map(entry => (copy entry.key, entry.value))
   empty =
     drawn.keys().filter(members => not sets.counts.has(members)).map(members => (copy members, 0))
-  (wanted + empty)
-    .sorted_by(((members, _)) => (members.size, members[..]))
-    .map(((members, count)) => {
-      shown = drawn.get(members) else Drawn { size: 0.0, label: none }
-      Region {
-        sets: names_of(sets.names, members),
-        wanted: count,
-        drawn: shown.size,
-        label: shown.label,
-        fault: fault_of(count, shown, tolerance),
-      }
-    })
+
+  // The empty regions add nothing to the total.
+  prove wanted.sum(entry => entry.1) == sets.total and empty.sum(entry => entry.1) == 0
+
+  listed = (wanted + empty).sorted_by(((members, _)) => (members.size, members[..]))
+
+  // Nor does sorting change it.
+  prove listed.sum(entry => entry.1) == sets.total
+
+  listed.map(((members, count)) => {
+    shown = drawn.get(members) else Drawn { size: 0.0, label: none }
+    Region {
+      sets: names_of(sets.names, members),
+      wanted: count,
+      drawn: shown.size,
+      label: shown.label,
+      fault: fault_of(count, shown, tolerance),
+    }
+  })
 }
 
 fn fault_of(wanted: Int, drawn: Drawn, tolerance: F64) -> Fault? {
