@@ -39,6 +39,43 @@ test "the tolerance decides which sizes are wrong" {
   expect faults_of(lay_out(sets, screen, Options { tolerance: 2.0 })).is_empty()
 }
 
+test "by default, a region has to be a thousandth of the canvas's shorter side wide" {
+  canvas = each(screen, Canvas { width: 40.0, height: 90.0, padding: 10.0 })
+  short_side = min(canvas.width, canvas.height)
+
+  // The large set fills the canvas, and the other is a speck inside it, of about this diameter.
+  (share, is_seen) = each((0.000_999, false), (0.001_001, true))
+  diameter = share * short_side / (short_side - 2.0 * canvas.padding)
+  speck = (1e12 * diameter * diameter).round().to_int() else panic("the speck is small")
+  sets = Sets.from_counts([(["a"], 10.pow(12)), (["b"], speck), (["a", "b"], speck)])
+  expect faults_of(lay_out(sets, canvas)) == if is_seen { [] } else { [("ab", :missing)] }
+}
+
+test "by default, a region may be off by 5%" {
+  expect Options {}.tolerance == 0.05
+
+  // How well circles fit depends on what all three sets share, so the errors pass through 5%.
+  var errors = List<F64>()
+  for all in 100..200 {
+    ones = ["a", "b", "c"].map(name => (List<Text>.filled(1, name), 600 + all))
+    twos: List<(List<Text>, Int)> = [
+      (["a", "b"], 100 + all),
+      (["a", "c"], 100 + all),
+      (["b", "c"], 100 + all),
+    ]
+    for region in lay_out(
+      Sets.from_counts(ones + twos + [(["a", "b", "c"], all)]),
+      screen,
+    ).regions {
+      error = (region.drawn / F64(region.wanted) - 1.0).abs()
+      expect (region.fault == :wrong_size) == (error > 0.05)
+      errors.push(error)
+    }
+  }
+
+  expect errors.any(error => 0.049 < error < 0.05) and errors.any(error => 0.05 < error < 0.051)
+}
+
 test "no items make an empty picture" {
   expect lay_out(Sets.from_counts([]), screen)
     == Diagram { circles: [], regions: [], area_per_item: 0.0 }
