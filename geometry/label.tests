@@ -1,6 +1,6 @@
 import vectors { vec2 }
 import ./faces { find_faces }
-import ./model { GridDiscs, discs_at, on_grid }
+import ./model { GridDiscs, discs_at, distance_to_rims, on_grid }
 
 fn spot_in(discs: [Disc], members: Members) -> Spot {
   roomiest_spot(discs, members, find_faces(discs)[members])
@@ -21,13 +21,6 @@ test "a ring is labeled at its top, however thin it is" {
   width = each(0.5, 1e-5)
   discs = [1.0, 1.0 - width].map(radius => Disc { center: vec2(0.0, 0.0), radius })
   expect spot_in(discs, [0]).is_at(0.0, width / 2.0 - 1.0, width / 2.0)
-}
-
-fn distance_to_rims(discs: [Disc], x: F64, y: F64) -> F64 {
-  distances = discs
-    .filter(disc => disc.radius > 0.0)
-    .map(disc => ((x - disc.center.x).hypot(y - disc.center.y) - disc.radius).abs())
-  distances.min_by(distance => distance) else F64.infinity()
 }
 
 test "a spot is in its face, and no point of a fine grid has much more room" (spots: GridDiscs) {

@@ -18,6 +18,13 @@ pub fn discs_at(discs: [Disc], x: F64, y: F64) -> List<Int> {
     .filter(i => (x - discs[i].center.x).hypot(y - discs[i].center.y) < discs[i].radius)
 }
 
+pub fn distance_to_rims(discs: [Disc], x: F64, y: F64) -> F64 {
+  distances = discs
+    .filter(disc => disc.radius > 0.0)
+    .map(disc => ((x - disc.center.x).hypot(y - disc.center.y) - disc.radius).abs())
+  distances.min_by(distance => distance) else F64.infinity()
+}
+
 // Estimates each region's area by cutting the band from top to bottom into rows.
 pub fn areas_by_rows(discs: [Disc], top: F64, bottom: F64, rows: Int) -> Map<List<Int>, F64> {
   height = (bottom - top) / F64(rows)

@@ -1,50 +1,75 @@
 // Checks the rules in NOTES.md on whole diagrams, from what a user gets back.
 
 import math { pi }
+import random
 import vectors { vec2 }
-import venn { Canvas, Diagram, Sets }
+import venn { Canvas, Diagram, Fault, Options, Region, Sets }
 import ../geometry/disc { Disc }
-import ../geometry/model { areas_by_rows, discs_at }
+import ../geometry/model { areas_by_rows, discs_at, distance_to_rims }
 
-const names: List<Text> = ["a", "b", "c", "d", "e"]
+const names: List<Text> = ["a", "b", "c", "d", "e", "f", "g", "h", "i"]
 
-// A region of five sets, as a number with a bit for each.
-type Combination = Int where 1 <= it < 32
-type Digits = Int where 0 <= it <= 16
+// A combination of sets is a number with a bit for each. A list of counts has the count of each
+// combination's region, so n sets need 2^n of them.
+fn set_count(counts: [Int]) -> Int { positions_in(counts.size - 1).size }
 
-fn names_in(combination: Int) -> List<Text> {
-  [0, 1, 2, 3, 4].filter(i => (combination >> i) % 2 == 1).map(i => names[i])
+fn positions_in(combination: Int) -> List<Int> {
+  List.filled_by(names.size, i => i).filter(i => (combination >> i) % 2 == 1)
 }
 
-// Takes the count of each combination's region.
+fn names_in(combination: Int) -> List<Text> { positions_in(combination).map(i => names[i]) }
+
+fn members_of(region: Region) -> List<Int> {
+  region.sets.map(name => names.find(name) else panic("unknown set"))
+}
+
+fn discs_of(diagram: Diagram) -> List<Disc> {
+  diagram.circles.map(circle => Disc { center: vec2(circle.x, circle.y), radius: circle.radius })
+}
+
 fn sets_with(counts: [Int]) -> Sets {
-  Sets.from_counts(List.filled_by(31, i => {
+  Sets.from_counts(List.filled_by(counts.size - 1, i => {
     overlap = i + 1
-    (
-      names_in(overlap),
-      List.filled_by(32, home => if (home & overlap) == overlap { counts[home] } else { 0 }).sum(),
-    )
+    parts = List.filled_by(counts.size, home => if (home & overlap) == overlap {
+      counts[home]
+    } else {
+      0
+    })
+
+    (names_in(overlap), parts.sum())
   }))
 }
 
 fn expect_rules(counts: [Int], canvas: Canvas) {
-  diagram = venn.lay_out(sets_with(counts), canvas)
+  // The defaults are written out here, so that a change to the package's is noticed.
+  defaults = Options { tolerance: 0.05, min_width: min(canvas.width, canvas.height) / 1000.0 }
+  expect_rules_of(venn.lay_out(sets_with(counts), canvas), counts, canvas, defaults)
+}
+
+fn expect_rules_of(diagram: Diagram, counts: [Int], canvas: Canvas, options: Options) {
   expect_exact_counts(diagram, counts)
   expect_circles_to_scale(diagram, counts, canvas)
   expect_clusters_apart(diagram, counts)
-  expect_true_report(diagram, canvas)
+  expect_true_sizes(diagram, canvas)
+  expect_true_labels(diagram, canvas, options.min_width else panic("a test gives its min_width"))
+  expect_true_faults(diagram, options.tolerance)
 }
 
 fn expect_exact_counts(diagram: Diagram, counts: [Int]) {
-  for combination in 1..32 {
-    listed = diagram.regions.filter(region => region.sets == names_in(combination))
+  for combination in 1..counts.size {
+    sets = names_in(combination)
+    listed = diagram.regions.filter(region => region.sets == sets)
     expect listed.size <= 1 and listed.sum(region => region.wanted) == counts[combination]
   }
+
+  expect diagram.regions.all(region => region.wanted > 0 or region.drawn > 0.0)
+  expect diagram.regions.map(region => region.sets.size).is_sorted()
 }
 
 fn expect_circles_to_scale(diagram: Diagram, counts: [Int], canvas: Canvas) {
+  expect diagram.circles.size == set_count(counts)
   for i, circle in diagram.circles {
-    size = List.filled_by(32, home => counts[home] * ((home >> i) % 2)).sum()
+    size = List.filled_by(counts.size, home => counts[home] * ((home >> i) % 2)).sum()
     area = F64(size) * diagram.area_per_item
     expect circle.name == names[i] and (circle.radius > 0.0) == (size > 0)
     expect (pi * circle.radius * circle.radius).is_near(area, area * 1e-12)
@@ -59,7 +84,7 @@ fn expect_clusters_apart(diagram: Diagram, counts: [Int]) {
   for i, circle in diagram.circles {
     var cluster = 1 << i
     for _ in names {
-      for home in 1..32 {
+      for home in 1..counts.size {
         if counts[home] > 0 and (home & cluster) != 0 { cluster |= home }
       }
     }
@@ -72,9 +97,8 @@ fn expect_clusters_apart(diagram: Diagram, counts: [Int]) {
   }
 }
 
-fn expect_true_report(diagram: Diagram, canvas: Canvas) {
-  discs =
-    diagram.circles.map(circle => Disc { center: vec2(circle.x, circle.y), radius: circle.radius })
+fn expect_true_sizes(diagram: Diagram, canvas: Canvas) {
+  discs = discs_of(diagram)
   rows = 1000
   estimates = areas_by_rows(discs, 0.0, canvas.height, rows)
 
@@ -83,26 +107,13 @@ fn expect_true_report(diagram: Diagram, canvas: Canvas) {
   slack = row_height
     * math.sum_of(discs, disc => min(disc.radius, (disc.radius * row_height).sqrt())) * 2.0
   for region in diagram.regions {
-    members = region.sets.map(name => names.find(name) else panic("unknown set"))
+    members = members_of(region)
     expect (region.drawn * diagram.area_per_item).is_near(estimates.get(members) else 0.0, slack)
-    if region.label is some(label) { expect discs_at(discs, label.x, label.y) == members }
   }
 
   for members, area in estimates {
     region = diagram.regions.first_where(region => region.sets == members.map(i => names[i]))
     expect region is not none or area < slack * 1e-9
-  }
-
-  // Wherever a dot fits well clear of the rims, its region is visible, and has to have a label.
-  dot = min(canvas.width, canvas.height) / 1000.0
-  for spot in 0..900 {
-    (x, y) = (canvas.width * F64(spot % 30) / 30.0, canvas.height * F64(spot / 30) / 30.0)
-    here = discs_at(discs, x, y).map(i => names[i])
-    is_clear =
-      discs.all(disc => ((x - disc.center.x).hypot(y - disc.center.y) - disc.radius).abs() > dot)
-    if is_clear and not here.is_empty() {
-      expect diagram.regions.any(region => region.sets == here and region.label is not none)
-    }
   }
 
   // The drawn sizes of a set's regions add up to the set's, far more exactly than rows can show.
@@ -112,6 +123,53 @@ fn expect_true_report(diagram: Diagram, canvas: Canvas) {
     expect math.sum_of(parts, region => region.drawn).is_near(size, size * 1e-4)
   }
 }
+
+fn expect_true_labels(diagram: Diagram, canvas: Canvas, min_width: F64) {
+  discs = discs_of(diagram)
+  rounding = 1e-15 * max(canvas.width, canvas.height)
+  for region in diagram.regions {
+    label = region.label else continue
+    expect discs_at(discs, label.x, label.y) == members_of(region)
+    expect label.room.is_near(distance_to_rims(discs, label.x, label.y), rounding)
+    expect label.room > 0.0 and label.room >= min_width / 2.0
+  }
+
+  // Wherever a dot of that width fits, its region is visible, and has to have a label. The search
+  // for a label may fall short of the most room by 2%.
+  for spot in 0..900 {
+    (x, y) = (canvas.width * F64(spot % 30) / 30.0, canvas.height * F64(spot / 30) / 30.0)
+    here = discs_at(discs, x, y).map(i => names[i])
+    room = 0.98 * distance_to_rims(discs, x, y) - rounding
+    if room > min_width / 2.0 and not here.is_empty() {
+      expect diagram.regions.any(
+        region => region.sets == here and region.label is some(label) and label.room >= room
+      )
+    }
+  }
+}
+
+fn expect_true_faults(diagram: Diagram, tolerance: F64) {
+  var wrong = List<Region>()
+  for region in diagram.regions {
+    wanted = F64(region.wanted)
+    is_close = (region.drawn - wanted).abs() <= tolerance * wanted
+    expect region.fault == fault_for(region.wanted > 0, region.label is not none, is_close)
+    if region.fault is not none { wrong.push(region) }
+  }
+
+  expect diagram.wrong_regions() == wrong
+}
+
+table fault_for(has_items: Bool, is_seen: Bool, is_close: Bool) -> Fault? {
+  false | _     | _     => :drawn_though_empty
+  true  | false | _     => :missing
+  true  | true  | false => :wrong_size
+  true  | true  | true  => none
+}
+
+// A combination of five sets.
+type Combination = Int where 1 <= it < 32
+type Digits = Int where 0 <= it <= 16
 
 test "the rules hold for small counts, with many ties" (
   homes: List<Combination>,
@@ -134,6 +192,86 @@ test "the rules hold on the most extreme canvases" {
   counts =
     List.filled_by(32, home => if home < 8 or home == 8 or home == 24 { home * unit } else { 0 })
   expect_rules(counts, Canvas { width, height })
+}
+
+type SetCount = Int where 1 <= it <= 9
+type Percent = Int where 0 <= it <= 100
+
+// A canvas of any shape and scale, and options to suit it.
+data Setting {
+  width: u8,
+  height: u8,
+  padding: u8,
+  power_of_two: i8,
+  tolerance: Percent,
+  // This is in thousandths of the shorter side, less its padding.
+  min_width: u8,
+}
+
+fn Setting.canvas(self) -> Canvas {
+  unit = 2.0.powi(@power_of_two)
+  border = 2.0 * F64(@padding) + 1.0
+  Canvas {
+    width: (F64(@width) + border) * unit,
+    height: (F64(@height) + border) * unit,
+    padding: F64(@padding) * unit,
+  }
+}
+
+fn Setting.options(self) -> Options {
+  canvas = @canvas()
+  side = min(canvas.width, canvas.height) - 2.0 * canvas.padding
+  Options { tolerance: F64(@tolerance) / 100.0, min_width: side * F64(@min_width) / 1000.0 }
+}
+
+// Returns up to 24 combinations. They're of few sets for some seeds, which makes chains and
+// separate clusters, and of many for others, which makes tangles.
+fn random_homes(edit rng: random.Rng, sets: SetCount) -> List<Int> {
+  most_sets = 1 + rng.below(sets)
+  List.filled_by(1 + rng.below(24), _ => {
+    var home = 0
+    for _ in 0..=rng.below(most_sets) { home |= 1 << rng.below(sets) }
+    home
+  })
+}
+
+test "the rules hold for up to nine sets of items, with any options" (seed: u32, setting: Setting) {
+  var rng = random.new(seed)
+  sets = SetCount(1 + rng.below(9))
+  var counts = List.filled(1 << sets, 0)
+  var lists = List.filled_by(sets, i => (copy names[i], List<Text>()))
+  for home in random_homes(edit rng, sets) {
+    for _ in 0..=rng.below(5) {
+      counts[home] += 1
+
+      // A set may list an item twice.
+      for set in positions_in(home) {
+        lists[set].1.grow_by(1 + rng.below(2), "item {counts[home]} of {home}")
+      }
+    }
+  }
+
+  for edit list in lists { rng.shuffle(edit list.1) }
+  (canvas, options) = (setting.canvas(), setting.options())
+  diagram = venn.lay_out(Sets.from_items(lists), canvas, options)
+  expect_rules_of(diagram, counts, canvas, options)
+  expect diagram == venn.lay_out(sets_with(counts), canvas, options)
+}
+
+test "the rules hold for up to nine sets of very different sizes, with any options" (
+  seed: u32,
+  setting: Setting,
+) {
+  var rng = random.new(seed)
+  sets = SetCount(1 + rng.below(9))
+  most_digits = 1 + rng.below(17)
+  var counts = List.filled(1 << sets, 0)
+  for home in random_homes(edit rng, sets) {
+    counts[home] = 1 + rng.below(10.pow(1 + rng.below(most_digits)))
+  }
+
+  (canvas, options) = (setting.canvas(), setting.options())
+  expect_rules_of(venn.lay_out(sets_with(counts), canvas, options), counts, canvas, options)
 }
 
 test "two sets are always drawn right, unless a part is too thin to see" (
