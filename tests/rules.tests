@@ -194,6 +194,23 @@ test "the rules hold on the most extreme canvases" {
   expect_rules(counts, Canvas { width, height })
 }
 
+test "the rules hold for very different sizes, on canvases with few digits to spare" (
+  regions: List<(Combination, Digits)>,
+) {
+  var counts = List.filled(32, 0)
+  for (combination, digits) in regions { counts[combination] = 10.pow(digits) }
+  expect_rules(
+    counts,
+    each(
+      Canvas { width: 1e6, height: 1.0 },
+      Canvas { width: 1.0, height: 1e6 },
+      Canvas { width: 1e6, height: 1e6, padding: 499_999.5 },
+      Canvas { width: 1e-100, height: 1e-100 },
+      Canvas { width: 1e100, height: 1e100 },
+    ),
+  )
+}
+
 type SetCount = Int where 1 <= it <= 9
 type Percent = Int where 0 <= it <= 100
 
