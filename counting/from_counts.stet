@@ -51,7 +51,7 @@ fn read_overlaps(names: [Text], counts: [(List<Text>, Int)]) -> Map<Members, Int
   }
 
   claim if succeeds {
-    every members, _ in result { is_rising(members) }
+    every members, _ in result { is_region(members, names.size) }
   }
 
   claim every homes: List<Members> {
@@ -94,7 +94,7 @@ fn refuse_gaps(names: [Text], overlaps: Map<Members, Int>) {
 // Returns the regions that have items, and their total. Starting with the overlaps of the most
 // sets, each region gets the items of its overlap that no earlier region has.
 fn split_into_regions(names: [Text], overlaps: Map<Members, Int>) -> (Map<Members, Int>, Int) {
-  proved require every members, _ in overlaps { is_rising(members) }
+  proved require every members, _ in overlaps { is_region(members, names.size) }
 
   claim if succeeds {
     every members, count in overlaps { items_in_all(result.0, members) == count }
@@ -102,7 +102,7 @@ fn split_into_regions(names: [Text], overlaps: Map<Members, Int>) -> (Map<Member
 
   claim if succeeds { result.1 == result.0.values().sum() }
   claim if succeeds {
-    every _, count in result.0 { count > 0 }
+    every members, count in result.0 { overlaps.has(members) and count > 0 }
   }
 
   claim every homes: List<Members> {

@@ -30,6 +30,7 @@ pub fn Sets.from_items<Item: Key + Copy + Owned>(sets: [(Text, List<Item>)]) -> 
 fn find_homes<Item: Key + Copy + Owned>(sets: [(Text, List<Item>)]) -> Map<Item, Members> {
   claim result.keys() == distinct_items(sets)
   claim every item: Item { (result.get(item) else []) == home_of(sets, item) }
+  claim every _, members in result { is_region(members, sets.size) }
 
   var homes = Map<Item, Members>()
   for position, (_, items) in sets {
@@ -53,7 +54,7 @@ fn find_homes<Item: Key + Copy + Owned>(sets: [(Text, List<Item>)]) -> Map<Item,
 
 fn tally<Item: Key + Copy + Owned>(homes: Map<Item, Members>) -> Map<Members, Int> {
   claim result.values().sum() == homes.size
-  claim every _, count in result { count > 0 }
+  claim every members, count in result { homes.values().has(members) and count > 0 }
   claim every members: Members {
     (result.get(members) else 0) == homes.values().count(home => home == members)
   }
@@ -66,6 +67,7 @@ fn tally<Item: Key + Copy + Owned>(homes: Map<Item, Members>) -> Map<Members, In
 // The positions of the sets that have an item.
 spec fn home_of<Item: Exact + Equal>(sets: [(Text, List<Item>)], item: Item) -> [Int] {
   claim every position in result { 0 <= position < sets.size }
+  claim is_rising(result)
 
   last = sets.last() else return []
   home_of(sets[..sets.size - 1], item) + if last.1.has(item) { [sets.size - 1] } else { [] }

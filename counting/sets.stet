@@ -47,3 +47,13 @@ pub type Sets {
 }
   claim @total == @counts.values().sum()
   claim every _, count in @counts { count > 0 }
+  // Each region is of sets that exist, and there's only one way to write it, by position or by
+  // name.
+  claim every members, _ in @counts { is_region(members, @names.size) }
+  claim every i in 0..@names.size {
+    every j in 0..i { @names[i] != @names[j] }
+  }
+
+pub spec fn is_region(members: [Int], set_count: Int) -> Bool {
+  not members.is_empty() and is_rising(members) and every set in members { 0 <= set < set_count }
+}
