@@ -85,6 +85,8 @@ pub fn compare(sets: Sets, drawn: Map<Members, Drawn>, tolerance: F64) -> List<R
     }
   }
 
+  claim is_report_of(result, sets, drawn)
+
   wanted = sets.counts.entry_list().map(entry => (copy entry.key, entry.value))
   empty =
     drawn.keys().filter(members => not sets.counts.has(members)).map(members => (copy members, 0))
@@ -92,12 +94,27 @@ pub fn compare(sets: Sets, drawn: Map<Members, Drawn>, tolerance: F64) -> List<R
   // The empty regions add nothing to the total.
   prove wanted.sum(entry => entry.1) == sets.total and empty.sum(entry => entry.1) == 0
 
+  prove every members, _ in sets.counts {
+    any entry in wanted { entry.0 == members }
+  }
+
+  prove every members, _ in drawn {
+    sets.counts.has(members) or any entry in empty { entry.0 == members }
+  }
+
   listed = (wanted + empty).sorted_by(((members, _)) => (members.size, members[..]))
 
   // Nor does sorting change it.
   prove listed.sum(entry => entry.1) == sets.total
 
-  listed.map(((members, count)) => {
+  prove every (members, count) in listed { count == (sets.counts.get(members) else 0) }
+  prove every members: Members {
+    if sets.counts.has(members) or drawn.has(members) {
+      any entry in listed { entry.0 == members }
+    }
+  }
+
+  regions = listed.map(((members, count)) => {
     shown = drawn.get(members) else Drawn { size: 0.0, label: none }
     Region {
       sets: names_of(sets.names, members),
@@ -107,12 +124,45 @@ pub fn compare(sets: Sets, drawn: Map<Members, Drawn>, tolerance: F64) -> List<R
       fault: fault_of(count, shown, tolerance),
     }
   })
+
+  prove every i in 0..listed.size { describes(regions[i], listed[i].0, sets, drawn) }
+  regions
 }
 
 fn fault_of(wanted: Int, drawn: Drawn, tolerance: F64) -> Fault? {
   if wanted == 0 { return :drawn_though_empty }
   if drawn.label is none { return :missing }
   if (drawn.size - F64(wanted)).abs() <= tolerance * F64(wanted) { none } else { :wrong_size }
+}
+
+// Each region that has items or is drawn is listed once, with its own figures, and nothing else is.
+pub spec fn is_report_of(regions: [Region], sets: Sets, drawn: Map<Members, Drawn>) -> Bool {
+  regions.size == sets.counts.size + drawn.keys().count(members => not sets.counts.has(members))
+    and (every members: Members {
+      if sets.counts.has(members) or drawn.has(members) {
+        any region in regions { describes(region, members, sets, drawn) }
+      }
+    })
+    and every region in regions {
+      any members: Members { describes(region, members, sets, drawn) }
+    }
+}
+
+spec fn describes(
+  region: Region,
+  members: Members,
+  sets: Sets,
+  drawn: Map<Members, Drawn>,
+) -> Bool {
+  opaque
+  has_names = region.sets.size == members.size
+    and every i in 0..members.size { sets.names.get(members[i]) == region.sets[i] }
+  is_as_drawn = match drawn.get(members) {
+    some(shown) => identical(region.drawn, shown.size) and identical(region.label, shown.label)
+    none => region.drawn == 0.0 and region.label is none
+  }
+
+  has_names and region.wanted == (sets.counts.get(members) else 0) and is_as_drawn
 }
 
 pub spec fn is_judged_fairly(region: Region, tolerance: F64) -> Bool {

@@ -28,6 +28,8 @@ pub data Options {
   min_width: F64? = none,
 }
 
+claim Options {}.tolerance == 0.05 and Options {}.min_width is none
+
 fn Options.min_width_on(self, canvas: Canvas) -> F64 {
   @min_width else (min(canvas.width, canvas.height) / 1000.0)
 }
@@ -89,6 +91,13 @@ pub fn lay_out(sets: Sets, canvas: Canvas, options: Options = Options {}) -> Dia
     }
   }
 
+  // Each region has the size and the label that were measured for it, on the returned circles.
+  claim if succeeds {
+    thinnest = options.min_width else (min(canvas.width, canvas.height) / 1000.0)
+    drawn = report.measure(discs_of(result.circles), result.area_per_item, thinnest)
+    report.is_report_of(result.regions, sets, drawn)
+  }
+
   if not canvas.is_usable() { fail LayoutError.bad_canvas }
   if not (options.tolerance >= 0.0) { fail LayoutError.bad_tolerance }
   min_width = options.min_width_on(canvas)
@@ -106,6 +115,13 @@ pub fn lay_out(sets: Sets, canvas: Canvas, options: Options = Options {}) -> Dia
 }
 
 fn discs_of(circles: [Circle]) -> List<Disc> {
+  claim result.size == circles.size and every i, disc in result {
+    identical(
+      (disc.center.x, disc.center.y, disc.radius),
+      (circles[i].x, circles[i].y, circles[i].radius),
+    )
+  }
+
   circles.map(circle => Disc { center: vec2(circle.x, circle.y), radius: circle.radius })
 }
 
