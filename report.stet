@@ -1,10 +1,11 @@
 // Compares what a picture shows with what's true. It measures the finished discs, so it takes
 // nothing on trust from the code that arranged them.
 
+import vectors { vec2 }
 import ./counting/sets { Members, Sets, names_of }
 import ./geometry/disc { Disc }
-import ./geometry/faces { find_faces }
-import ./geometry/label { roomiest_spot }
+import ./geometry/faces { Face, find_faces }
+import ./geometry/label { has_room, roomiest_spot }
 
 // A label that stays within `room` of this point is wholly inside its region.
 pub data Label { x: F64, y: F64, room: F64 }
@@ -45,6 +46,33 @@ pub data Drawn { size: F64, label: Label? }
 
 // Returns every region that has any area. Only those that are min_width wide somewhere get a label.
 pub fn measure(discs: [Disc], area_per_item: F64, min_width: F64) -> Map<Members, Drawn> {
+  spec faces = find_faces(discs)
+
+  // No face is left out for being small.
+  claim every members: Members {
+    result.has(members) == (faces.get(members) is some(face) and not (face.area(discs) <= 0.0))
+  }
+
+  claim every members, shown in result {
+    faces.get(members) is some(face) and identical(shown.size, face.area(discs) / area_per_item)
+  }
+
+  // A region has a label just if a dot that's min_width wide fits at the best spot that was found.
+  claim every members, face in faces {
+    if result.get(members) is some(shown) {
+      room = roomiest_spot(discs, members, face).room
+      match shown.label {
+        some(label) => label.room == room and 2.0 * room >= min_width
+        none => not (room > 0.0 and 2.0 * room >= min_width)
+      }
+    }
+  }
+
+  // Whatever the search does, a label is never outside its region, or wrong about its room.
+  claim every members, shown in result {
+    if shown.label is some(label) { has_room(discs, members, vec2(label.x, label.y), label.room) }
+  }
+
   var drawn = Map<Members, Drawn>()
   for members, face in find_faces(discs) {
     area = face.area(discs)

@@ -22,17 +22,23 @@ data Wall { disc: Disc, side: F64 }
 
 // The room is 0 if no point was found in the face.
 pub fn roomiest_spot(discs: [Disc], members: Members, face: Face) -> Spot {
+  claim if result.room > 0.0 { has_room(discs, members, result.point, result.room) }
+
   is_member = List.filled_by(discs.size, position => members.has(position))
   var walls = List<Wall>()
   for edge in face.edges { walls.push_unique(wall_at(discs, edge)) }
 
   var best = Spot { point: discs[members[0]].center, room: 0.0 }
   for edge in face.edges {
+    invariant if best.room > 0.0 { has_room(discs, members, best.point, best.room) }
+
     // A long edge may pass several roomy places, so it's searched in stretches, the middle one
     // first.
     count = 1 + 2 * [0.5, 1.0, 1.5].count(half_turns => edge.arc.sweep > half_turns * pi)
     sweep = edge.arc.sweep / F64(count)
     for i in 0..count {
+      invariant if best.room > 0.0 { has_room(discs, members, best.point, best.room) }
+
       middle = edge.arc.start + (F64((i + count / 2) % count) + 0.5) * sweep
       point = best_along(walls, wall_at(discs, edge), middle, sweep)
 
@@ -91,12 +97,46 @@ fn spot_touching(walls: [Wall], own: Wall, angle: F64) -> Spot {
 
 // Returns the distance to the nearest rim, or a negative number if the point is outside the face.
 fn room_at(discs: [Disc], is_member: [Bool], point: Point) -> F64 {
+  proved require is_member.size == discs.size
+  claim if result > 0.0 {
+    every i, disc in discs { result <= clearance(disc, is_member[i], point) }
+  }
+
+  claim if result > 0.0 {
+    result == F64.infinity()
+      or any i, disc in discs { result == clearance(disc, is_member[i], point) }
+  }
+
   var room = F64.infinity()
   for position, disc in discs {
+    invariant if room > 0.0 {
+      every i in 0..position { room <= clearance(discs[i], is_member[i], point) }
+    }
+
+    invariant if room > 0.0 {
+      room == F64.infinity()
+        or any i in 0..position { room == clearance(discs[i], is_member[i], point) }
+    }
+
     if disc.radius == 0.0 and not is_member[position] { continue }
     depth = disc.radius - (point - disc.center).length()
     room = min(room, if is_member[position] { depth } else { -depth })
   }
 
   room
+}
+
+// The point is inside the discs of these members and outside the rest, and the nearest rim is
+// exactly this far away.
+pub spec fn has_room(discs: [Disc], members: Members, point: Point, room: F64) -> Bool {
+  room > 0.0
+    and (every i, disc in discs { room <= clearance(disc, members.has(i), point) })
+    and any i, disc in discs { room == clearance(disc, members.has(i), point) }
+}
+
+// How far a point is from a disc's rim. It's negative if the point is on the wrong side.
+spec fn clearance(disc: Disc, should_be_inside: Bool, point: Point) -> F64 {
+  distance = (point - disc.center).length()
+  if should_be_inside { return disc.radius - distance }
+  if disc.radius == 0.0 { F64.infinity() } else { -(disc.radius - distance) }
 }
