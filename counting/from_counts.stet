@@ -14,6 +14,14 @@ pub fn Sets.from_counts(counts: [(List<Text>, Int)]) -> Sets fails SetsError {
     }
   }
 
+  claim if succeeds {
+    every (named, count) in counts {
+      every i, name in result.names {
+        if named == [name] { result.size_of(i) == count }
+      }
+    }
+  }
+
   // Counts that were taken from real items are never refused, and give those items' regions.
   claim every homes: List<Members> {
     if are_counts_of(homes, set_names(counts), counts) {
@@ -25,6 +33,16 @@ pub fn Sets.from_counts(counts: [(List<Text>, Int)]) -> Sets fails SetsError {
   overlaps = read_overlaps(names, counts)
   refuse_gaps(names, overlaps)
   (regions, total) = split_into_regions(names, overlaps)
+  prove every (named, count) in counts {
+    every i, name in names {
+      if named == [name] { items_in(regions, i) == count }
+    }
+  } by {
+    prove every set in members_of(names, named) { set == i }
+    prove members_of(names, named).has(i)
+    prove items_in_all(regions, members_of(names, named)) == items_in(regions, i)
+  }
+
   Sets { names, counts: regions, total }
 }
 

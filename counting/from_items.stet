@@ -18,6 +18,12 @@ pub fn Sets.from_items<Item: Key + Copy + Owned>(sets: [(Text, List<Item>)]) -> 
     }
   }
 
+  claim if succeeds {
+    every i, (_, items) in sets {
+      result.size_of(i) == distinct_items(sets).count(item => items.has(item))
+    }
+  }
+
   for i, (name, _) in sets {
     if sets[..i].any(earlier => earlier.0 == name) { fail SetsError.repeated_name(name) }
   }
@@ -59,6 +65,10 @@ fn tally<Item: Key + Copy + Owned>(homes: Map<Item, Members>) -> Map<Members, In
     (result.get(members) else 0) == homes.values().count(home => home == members)
   }
 
+  claim every set: Int {
+    items_in(result, set) == homes.values().count(home => home.has(set))
+  }
+
   var counts = Map<Members, Int>()
   for _, members in homes { counts.increment(members) }
   counts
@@ -68,6 +78,7 @@ fn tally<Item: Key + Copy + Owned>(homes: Map<Item, Members>) -> Map<Members, In
 spec fn home_of<Item: Exact + Equal>(sets: [(Text, List<Item>)], item: Item) -> [Int] {
   claim every position in result { 0 <= position < sets.size }
   claim is_rising(result)
+  claim every i, (_, items) in sets { result.has(i) == items.has(item) }
 
   last = sets.last() else return []
   home_of(sets[..sets.size - 1], item) + if last.1.has(item) { [sets.size - 1] } else { [] }

@@ -54,6 +54,13 @@ pub type Sets {
     every j in 0..i { @names[i] != @names[j] }
   }
 
+// The number of items in the set at this position.
+pub spec fn Sets.size_of(self, set: Int) -> Int { items_in(@counts, set) }
+
+spec fn items_in(regions: Map<Members, Int>, set: Int) -> Int {
+  regions.entry_list().sum(region => if region.key.has(set) { region.value } else { 0 })
+}
+
 pub spec fn is_region(members: [Int], set_count: Int) -> Bool {
   not members.is_empty() and is_rising(members) and every set in members { 0 <= set < set_count }
 }
