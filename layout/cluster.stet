@@ -1,8 +1,10 @@
 // Groups sets into clusters that share no items, and says how each cluster should look. Until the
 // clusters are packed, an item has an area of 1.
 
+part cluster_lemmas
+
 import graph { UnionFind }
-import ../counting/sets { Members, Sets }
+import ../counting/sets { Members, Sets, is_region }
 import ../geometry/disc { Disc, Point, ideal_distance, radius_for }
 
 // How two circles should lie.
@@ -13,16 +15,23 @@ pub type Tie =
   | crossing(F64)
 
 // Each list has an entry for each circle.
-pub data Cluster {
+pub type Cluster {
   // Sets with the same items share a circle, so that rounding can't open a gap between them.
-  sets: List<Members>,
-  radii: List<F64>,
+  pub readonly sets: List<Members>,
+  pub readonly radii: List<F64>,
   // How many items each two circles have in common.
-  shared: List<List<Int>>,
-  ties: List<List<Tie>>,
+  pub readonly shared: List<List<Int>>,
+  pub readonly ties: List<List<Tie>>,
   // Here a region's members are the positions of its circles.
-  regions: Map<Members, Int>,
+  pub readonly regions: Map<Members, Int>,
 }
+  claim @radii.size > 0 and @sets.size == @radii.size
+  claim @ties.size == @radii.size and every row in @ties { row.size == @radii.size }
+  claim @shared.size == @radii.size and every row in @shared { row.size == @radii.size }
+  claim every row in @shared {
+    every count in row { count >= 0 }
+  }
+  claim @regions.values().sum() <= Int.max_value() and every _, count in @regions { count > 0 }
 
 pub fn Cluster.size(self) -> Size { @radii.size }
 
@@ -32,29 +41,157 @@ pub fn Cluster.discs(self, centers: [Point]) -> List<Disc> {
 
 // An empty set is in no cluster.
 pub fn find_clusters(sets: Sets) -> List<Cluster> {
-  var linked = UnionFind.new()
-  for members, _ in sets.counts {
-    for member in members { _ = linked.union(members[0], member) }
+  claim every cluster in result {
+    cluster.is_to_scale(sets) and cluster.only_merges_equals(sets)
+  }
+
+  claim result.is_empty() == sets.counts.is_empty()
+
+  // Every set that has items gets a circle, in the same cluster as the sets that it overlaps.
+  claim every members, _ in sets.counts {
+    any cluster in result {
+      every set in members { cluster.has(set) }
+    }
+  }
+
+  group_linked_regions(sets).map(regions => cluster_of(sets, regions))
+}
+
+pub spec fn Cluster.has(self, set: Int) -> Bool {
+  any equal_sets in @sets { equal_sets.has(set) }
+}
+
+// Each circle has the radius for the exact size of every set that it stands for.
+pub spec fn Cluster.is_to_scale(self, all: Sets) -> Bool {
+  every circle, equal_sets in @sets {
+    every set in equal_sets {
+      0 <= set < all.names.size
+        and 0 < all.size_of(set) <= all.total
+        and identical(@radii.get(circle), some(radius_for(F64(all.size_of(set)))))
+    }
+  }
+}
+
+// Each set has its own circle, unless another has just the same items.
+pub spec fn Cluster.only_merges_equals(self, all: Sets) -> Bool {
+  every equal_sets in @sets {
+    every set in equal_sets { have_same_items(all, set, equal_sets[0]) }
+  }
+}
+
+// Two regions are in the same group if they share a set, or a chain of such regions joins them.
+fn group_linked_regions(sets: Sets) -> List<List<Members>> {
+  claim every group in result { is_whole(group, sets) }
+  claim every members, _ in sets.counts {
+    any group in result { group.has(members) }
   }
 
   // Sorting makes the picture the same whichever order the items or overlaps came in.
-  roots = linked.labels(sets.names.size)
-  groups = sets.counts.keys().sorted().group_by(members => roots[members[0]])
-  groups.map((_, regions) => cluster_of(sets, regions))
+  regions = sets.counts.keys().sorted()
+  roots = link_sets(regions, sets.names.size)
+  groups = group_by_root(regions, roots)
+  prove every members in regions {
+    groups.get(roots[members[0]]) is some(group)
+      and group.has(members)
+      and groups.values().has(group)
+  }
+
+  prove every members, _ in sets.counts { regions.has(members) }
+  prove is_permutation(regions, sets.counts.keys())
+  prove every root, group in groups { is_whole(group, sets) } by {
+    prove not group.is_empty()
+    prove identical(group, regions.filter(members => roots[members[0]] == root))
+    root_group_is_whole(sets, regions, roots, root, group)
+  }
+
+  groups.values()
+}
+
+fn group_by_root(regions: [Members], roots: [Size]) -> Map<Size, List<Members>> {
+  proved require every members in regions { members.size > 0 and 0 <= members[0] < roots.size }
+  claim every members in regions { result.has(roots[members[0]]) }
+  claim every root, group in result {
+    not group.is_empty() and identical(group, regions.filter(members => roots[members[0]] == root))
+  }
+
+  regions.group_by(members => roots[members[0]])
+}
+
+// Returns a number for each set, which is the same for those that a chain of regions joins.
+fn link_sets(regions: [Members], set_count: Size) -> List<Size> {
+  proved require regions.size < 1 << 32, every members in regions { is_region(members, set_count) }
+  claim result.size == set_count
+  claim every members in regions {
+    every set in members { result[set] == result[members[0]] }
+  }
+
+  var linked = UnionFind.new()
+  for at, members in regions {
+    invariant every done in regions[..at] {
+      every set in done {
+        linked.smallest_in_set(set) == linked.smallest_in_set(done[0])
+      }
+    }
+
+    for i, member in members {
+      invariant every done in regions[..at] {
+        every set in done {
+          linked.smallest_in_set(set) == linked.smallest_in_set(done[0])
+        }
+      }
+
+      invariant every set in members[..i] {
+        linked.smallest_in_set(set) == linked.smallest_in_set(members[0])
+      }
+
+      _ = linked.union(members[0], member)
+    }
+  }
+
+  linked.labels(set_count)
 }
 
 fn cluster_of(all: Sets, set_regions: [Members]) -> Cluster {
+  proved require is_whole(set_regions, all)
+  claim result.is_to_scale(all)
+  claim result.only_merges_equals(all)
+  claim every members in set_regions {
+    every set in members { result.has(set) }
+  }
+
   sets = group_equal_sets(set_regions)
   circle_of = Map.of_pairs(List.filled_by(sets.size, circle => (sets[circle][0], circle)))
+  prove every set, circle in circle_of { 0 <= circle < sets.size and sets[circle][0] == set }
+  prove every circle in 0..sets.size { circle_of.get(sets[circle][0]) == circle }
+
   var regions = Map<Members, Int>()
   var shared = List.filled(sets.size, List.filled(sets.size, 0))
-  for members in set_regions {
-    circles = members.filter_map(set => circle_of.get(set)).sorted()
-    count = all.counts[members]
-    regions[circles] = count
-    for a in circles {
-      for b in circles { shared[a][b] += count }
+  for at, members in set_regions {
+    invariant is_table(shared, sets.size, items_among(all, set_regions[..at]))
+    invariant every circle in 0..sets.size {
+      shared[circle][circle] == size_among(all, set_regions[..at], sets[circle][0])
     }
+
+    invariant regions.values().sum() <= items_among(all, set_regions[..at])
+    invariant every _, count in regions { count > 0 }
+
+    circles = circles_of(members, circle_of)
+    count = all.counts[members]
+    prove items_among(all, set_regions[..at + 1]) <= items_among(all, set_regions)
+    prove every circle in 0..sets.size { circles.has(circle) == members.has(sets[circle][0]) }
+    regions[circles] = count
+    add_shared(edit shared, circles, count)
+  }
+
+  prove every circle, equal_sets in sets {
+    every set in equal_sets {
+      0 <= set < all.names.size
+        and 0 < all.size_of(set)
+        and shared[circle][circle] == all.size_of(set)
+        and have_same_items(all, set, equal_sets[0])
+    }
+  } by {
+    size_is_all_in_group(all, set_regions, set, equal_sets[0])
   }
 
   radii = List.filled_by(sets.size, i => radius_for(F64(shared[i][i])))
@@ -65,14 +202,107 @@ fn cluster_of(all: Sets, set_regions: [Members]) -> Cluster {
   Cluster { sets, radii, shared, ties, regions }
 }
 
-// Two sets have the same items if they're in the same regions.
-fn group_equal_sets(regions: [Members]) -> List<Members> {
-  var regions_of = Map<Int, List<Int>>()
-  for position, members in regions {
-    for set in members { regions_of.get_or_insert(set, []).push(position) }
+// Only the first of each circle's sets is in circle_of, so no circle is listed twice.
+fn circles_of(members: Members, circle_of: Map<Int, Int>) -> Members {
+  proved require members.all_distinct(set => set)
+  proved require every set, circle in circle_of {
+    every other, its in circle_of {
+      if its == circle { other == set }
+    }
   }
 
-  regions_of.keys().sorted().group_by(set => copy regions_of[set]).values()
+  claim result.all_distinct(circle => circle)
+  claim every circle: Int {
+    result.has(circle) == any set in members { circle_of.get(set) == circle }
+  }
+
+  members.filter_map(set => circle_of.get(set)).sorted()
+}
+
+// Adds some items that are in each of these circles.
+fn add_shared(edit shared: [List<Int>], circles: Members, count: Int) {
+  proved require count > 0, is_table(shared, shared.size, Int.max_value() - count)
+  proved require circles.all_distinct(circle => circle),
+    every circle in circles { 0 <= circle < shared.size }
+  claim is_added(old shared, shared, circles, circles, count)
+
+  spec before = shared
+  for i, a in circles {
+    invariant is_added(before, shared, circles[..i], circles, count)
+
+    spec earlier = shared
+    for j, b in circles {
+      invariant is_added(earlier, shared, [a], circles[..j], count)
+
+      shared[a][b] += count
+    }
+  }
+}
+
+// Two sets have the same items if they're in the same regions.
+fn group_equal_sets(regions: [Members]) -> List<Members> {
+  claim every members in regions {
+    every set in members {
+      any group in result { group.has(set) }
+    }
+  }
+
+  claim every group in result {
+    not group.is_empty() and every set in group {
+      (any members in regions { members.has(set) })
+        and every members in regions { members.has(set) == members.has(group[0]) }
+    }
+  }
+
+  claim every i in 0..result.size {
+    every j in 0..i { result[i].first() != result[j].first() }
+  }
+
+  regions_of = regions_by_set(regions)
+  groups = regions_of.keys().sorted().group_by(set => copy regions_of[set])
+  prove every positions, group in groups {
+    not group.is_empty() and every set in group { regions_of.get(set) == positions }
+  }
+
+  prove every set, positions in regions_of {
+    groups.get(positions) is some(group) and group.has(set) and groups.values().has(group)
+  }
+
+  prove every i, members in regions {
+    every set in members { regions_of.get(set) is some(positions) and positions.has(i) }
+  }
+
+  prove every positions, group in groups {
+    every set in group {
+      every i, members in regions { members.has(set) == positions.has(i) }
+    }
+  }
+
+  prove every _, group in groups {
+    every set in group {
+      any members in regions { members.has(set) }
+    }
+  }
+
+  groups.values()
+}
+
+// Returns the positions of the regions that each set is in.
+fn regions_by_set(regions: [Members]) -> Map<Int, List<Int>> {
+  claim is_index_of(result, regions, regions.size, [])
+
+  var regions_of = Map<Int, List<Int>>()
+  for position, members in regions {
+    invariant is_index_of(regions_of, regions, position, [])
+
+    for at, set in members {
+      invariant is_index_of(regions_of, regions, position, members[..at])
+
+      regions_of.get_or_insert(set, []).push(position)
+    }
+  }
+
+  regions_of
 }
 
 fn tie_between(size: Int, other_size: Int, shared: Int) -> Tie {
