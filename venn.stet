@@ -10,6 +10,7 @@ pub module
 import vectors { vec2 }
 import ./counting/sets as counting
 import ./geometry/disc { Disc }
+import ./geometry/to_scale { has_area_for, is_ordinary, is_radius_for, radius_gives_area }
 import ./layout/canvas as drawing
 import ./report
 
@@ -66,6 +67,23 @@ pub fn lay_out(sets: Sets, canvas: Canvas, options: Options = Options {}) -> Dia
     == (canvas.is_usable() and options.tolerance >= 0.0 and (options.min_width else 0.0) >= 0.0)
 
   claim if succeeds { result.circles.map(circle => circle.name) == sets.names }
+
+  // Each radius is worked out from its own set's exact size, and one scale that they all share.
+  claim if succeeds {
+    any scale: F64 {
+      identical(result.area_per_item, scale * scale) and every set, circle in result.circles {
+        is_radius_for(circle.radius, sets.size_of(set), scale)
+      }
+    }
+  }
+
+  // So each circle's area is in proportion to its set's size, to 14 digits.
+  claim if succeeds and is_ordinary(result.area_per_item) {
+    every set, circle in result.circles {
+      has_area_for(circle.radius, sets.size_of(set), result.area_per_item)
+    }
+  }
+
   claim if succeeds { result.regions.sum(region => region.wanted) == sets.total }
   claim if succeeds {
     every region in result.regions { report.is_judged_fairly(region, options.tolerance) }
@@ -109,9 +127,21 @@ pub fn lay_out(sets: Sets, canvas: Canvas, options: Options = Options {}) -> Dia
     Circle { name: sets.names[i], x: disc.center.x, y: disc.center.y, radius: disc.radius }
   })
 
-  drawn = report.measure(discs_of(circles), picture.area_per_item, min_width)
+  prove every set, circle in circles {
+    is_radius_for(circle.radius, sets.size_of(set), picture.scale)
+  }
+
+  prove every set, circle in circles {
+    if is_ordinary(picture.area_per_item()) {
+      has_area_for(circle.radius, sets.size_of(set), picture.area_per_item())
+    }
+  } by {
+    radius_gives_area(circle.radius, sets.size_of(set), picture.scale)
+  }
+
+  drawn = report.measure(discs_of(circles), picture.area_per_item(), min_width)
   regions = report.compare(sets, drawn, options.tolerance)
-  Diagram { circles, regions, area_per_item: picture.area_per_item }
+  Diagram { circles, regions, area_per_item: picture.area_per_item() }
 }
 
 fn discs_of(circles: [Circle]) -> List<Disc> {

@@ -1,8 +1,9 @@
 // Puts every set's disc on a canvas.
 
 import vectors { vec2 }
-import ../counting/sets { Sets }
+import ../counting/sets { Members, Sets }
 import ../geometry/disc { Disc, Point }
+import ../geometry/to_scale { is_radius_for }
 import ./cluster { find_clusters }
 import ./pack { pack }
 import ./refine { arrange }
@@ -30,24 +31,86 @@ pub fn Canvas.is_usable(self) -> Bool {
 // The size of what's inside the padding.
 fn Canvas.frame(self) -> Point { vec2(@width - 2.0 * @padding, @height - 2.0 * @padding) }
 
-// There's a disc for each set, in order. If there are no items, the area per item is 0.
-pub data Picture { discs: List<Disc>, area_per_item: F64 }
+// There's a disc for each set, in order. The scale is the side of a square that stands for one
+// item, and is 0 if there are no items.
+pub data Picture { discs: List<Disc>, scale: F64 }
+
+pub fn Picture.area_per_item(self) -> F64 { @scale * @scale }
 
 // An empty set gets a disc with no radius, in the middle of the canvas.
 pub fn draw(sets: Sets, canvas: Canvas) -> Picture {
   require canvas.is_usable()
 
+  claim result.discs.size == sets.names.size
+  claim every set, disc in result.discs {
+    is_radius_for(disc.radius, sets.size_of(set), result.scale)
+  }
+
   middle = vec2(canvas.width, canvas.height) * 0.5
   var discs = List.filled(sets.names.size, Disc { center: middle, radius: 0.0 })
   clusters = find_clusters(sets)
-  if clusters.is_empty() { return Picture { discs, area_per_item: 0.0 } }
+  if clusters.is_empty() { return Picture { discs, scale: 0.0 } }
 
   packed = pack(clusters.map(arrange), middle, canvas.frame())
   for i, cluster in clusters {
-    for circle, equal_sets in cluster.sets {
-      for set in equal_sets { discs[set] = packed.clusters[i][circle] }
+    invariant discs.size == sets.names.size
+    invariant every set, disc in discs {
+      if sets.size_of(set) == 0 or any j in 0..i { clusters[j].has(set) } {
+        is_radius_for(disc.radius, sets.size_of(set), packed.scale)
+      }
     }
+
+    prove every circle, equal_sets in cluster.sets {
+      every set in equal_sets {
+        is_radius_for(packed.clusters[i][circle].radius, sets.size_of(set), packed.scale)
+      }
+    }
+
+    hand_out(packed.clusters[i], cluster.sets, edit discs)
   }
 
-  Picture { discs, area_per_item: packed.scale * packed.scale }
+  prove every set in 0..discs.size {
+    sets.size_of(set) == 0 or any members, _ in sets.counts { members.has(set) }
+  }
+
+  Picture { discs, scale: packed.scale }
+}
+
+// Gives each circle to the sets that it stands for.
+fn hand_out(circles: [Disc], owners: [Members], edit discs: [Disc]) {
+  proved require circles.size == owners.size,
+    every sets in owners {
+      every set in sets { 0 <= set < discs.size }
+    }
+
+  claim every set, disc in discs { is_handed_out(circles, owners, set, (old discs)[set], disc) }
+
+  spec before = discs
+  for circle, equal_sets in owners {
+    invariant every set, disc in discs {
+      is_handed_out(circles, owners[..circle], set, before[set], disc)
+    }
+
+    spec earlier = discs
+    for at, set in equal_sets {
+      invariant every other, disc in discs {
+        identical(disc, if equal_sets[..at].has(other) { circles[circle] } else { earlier[other] })
+      }
+
+      discs[set] = circles[circle]
+    }
+  }
+}
+
+// The set's disc is a circle that it owns, or is as it was if it owns none.
+spec fn is_handed_out(
+  circles: [Disc],
+  owners: [Members],
+  set: Int,
+  before: Disc,
+  after: Disc,
+) -> Bool {
+  (any i, sets in owners {
+    sets.has(set) and i < circles.size and identical(after, circles[i])
+  }) or (identical(after, before) and every sets in owners { not sets.has(set) })
 }

@@ -5,7 +5,7 @@ test "one set fills the canvas, less its padding" {
     draw(Sets.from_counts([(["a"], 7)]), Canvas { width: 300.0, height: 100.0, padding: 10.0 })
   expect picture.discs[0].center == vec2(150.0, 50.0)
     and picture.discs[0].radius.is_near(40.0, 1e-6)
-  expect picture.area_per_item.is_near(pi * 1600.0 / 7.0, 1e-4)
+  expect picture.area_per_item().is_near(pi * 1600.0 / 7.0, 1e-4)
 }
 
 test "equal sets get the same disc, and an empty one takes no room" {

@@ -26,6 +26,10 @@ data Rows { middles: List<Point>, size: Point }
 pub fn pack(clusters: [List<Disc>], middle: Point, frame: Point) -> Packed {
   require not clusters.is_empty()
 
+  // Every disc of every cluster is scaled by the same number.
+  claim result.clusters.size == clusters.size
+    and every i, discs in clusters { is_scaled(discs, result.clusters[i], result.scale) }
+
   leveled = clusters.map(level)
   boxes = leveled.map(bounds_of)
   radii = clusters.flat_map(discs => discs.map(disc => disc.radius))
@@ -48,11 +52,19 @@ pub fn pack(clusters: [List<Disc>], middle: Point, frame: Point) -> Packed {
   Packed { clusters: placed, scale }
 }
 
+pub spec fn is_scaled(before: [Disc], after: [Disc], scale: F64) -> Bool {
+  after.size == before.size
+    and every i, disc in before { identical(after[i].radius, disc.radius * scale) }
+}
+
 fn transposed(point: Point) -> Point { vec2(point.y, point.x) }
 
 // Turns a cluster so that the two discs that reach furthest are level, the earlier one on the left,
 // with most of the rest below them.
 fn level(discs: [Disc]) -> List<Disc> {
+  claim result.size == discs.size
+    and every i, disc in discs { identical(result[i].radius, disc.radius) }
+
   var origin = discs[0].center, axis = vec2(1.0, 0.0), widest = 0.0
   for at, right in discs {
     for left in discs[..at] {

@@ -15,6 +15,10 @@ const fault_cost = 0.002
 // Refining only finds the best arrangement near its start, so this tries several starts. The same
 // cluster always gets the same answer.
 pub fn arrange(cluster: Cluster) -> List<Disc> {
+  // It only moves circles, and never resizes one to make it fit.
+  claim result.size == cluster.size()
+    and every i, disc in result { identical(disc.radius, cluster.radii[i]) }
+
   var rng = random.new(0)
   var best = List<Point>(), best_score = F64.infinity()
   for attempt in 0..attempts_for(cluster.size()) {

@@ -1,0 +1,37 @@
+// Says what it means for a circle to be to scale, for the claims about radii.
+
+import math { pi }
+
+pub spec fn is_radius_for(radius: F64, size: Int, scale: F64) -> Bool {
+  if size == 0 { return radius == 0.0 }
+  0 < size <= Int.max_value() and identical(radius, (F64(size) / pi).sqrt() * scale)
+}
+
+// The prover can't bound rounding for every scale that a canvas may have.
+pub spec fn is_ordinary(area_per_item: F64) -> Bool { 1e-30 <= area_per_item <= 1e30 }
+
+pub spec fn has_area_for(radius: F64, size: Int, area_per_item: F64) -> Bool {
+  if not 0 <= size <= Int.max_value() { return false }
+  area = F64(size) * area_per_item
+  (pi * radius * radius - area).abs() <= 1e-14 * area
+}
+
+pub proof fn radius_gives_area(radius: F64, size: Int, scale: F64) {
+  require is_radius_for(radius, size, scale), is_ordinary(scale * scale)
+  claim has_area_for(radius, size, scale * scale)
+
+  prove 1e-16 <= scale.abs() <= 1e16
+
+  if size > 0 {
+    prove 1.0 <= F64(size) <= 1e19
+    rounding_is_small(F64(size), scale)
+  }
+}
+
+proof fn rounding_is_small(size: F64, scale: F64) {
+  require 1.0 <= size <= 1e19, 1e-16 <= scale.abs() <= 1e16
+
+  spec radius = (size / pi).sqrt() * scale
+  spec area = size * (scale * scale)
+  claim (pi * radius * radius - area).abs() <= 1e-14 * area
+}
