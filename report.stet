@@ -1,8 +1,10 @@
 // Compares what a picture shows with what's true. It measures the finished discs, so it takes
 // nothing on trust from the code that arranged them.
 
+must not panic
+
 import vectors { vec2 }
-import ./counting/sets { Members, Sets, names_of }
+import ./counting/sets { Members, Sets, is_region, names_of }
 import ./geometry/disc { Disc }
 import ./geometry/faces { Face, find_faces }
 import ./geometry/label { has_room, roomiest_spot }
@@ -47,6 +49,8 @@ pub data Drawn { size: F64, label: Label? }
 // Returns every region that has any area. Only those that are min_width wide somewhere get a label.
 pub fn measure(discs: [Disc], area_per_item: F64, min_width: F64) -> Map<Members, Drawn> {
   spec faces = find_faces(discs)
+
+  claim every members, _ in result { is_region(members, discs.size) }
 
   // No face is left out for being small.
   claim every members: Members {
@@ -94,6 +98,8 @@ pub fn measure(discs: [Disc], area_per_item: F64, min_width: F64) -> Map<Members
 
 // Lists each region that has items or is drawn, starting with those of the fewest sets.
 pub fn compare(sets: Sets, drawn: Map<Members, Drawn>, tolerance: F64) -> List<Region> {
+  proved require every members, _ in drawn { is_region(members, sets.names.size) }
+
   claim result.sum(region => region.wanted) == sets.total
   claim every region in result { is_judged_fairly(region, tolerance) }
 

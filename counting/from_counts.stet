@@ -69,7 +69,7 @@ fn read_overlaps(names: [Text], counts: [(List<Text>, Int)]) -> Map<Members, Int
   }
 
   claim if succeeds {
-    every members, _ in result { is_region(members, names.size) }
+    every members, count in result { is_region(members, names.size) and count >= 0 }
   }
 
   claim every homes: List<Members> {
@@ -96,6 +96,8 @@ fn read_overlaps(names: [Text], counts: [(List<Text>, Int)]) -> Map<Members, Int
 // If some sets share an item, then so do any of them, so those overlaps have to be listed too. It's
 // enough to leave out one set at a time, since each overlap that's found is checked in its turn.
 fn refuse_gaps(names: [Text], overlaps: Map<Members, Int>) {
+  proved require every members, _ in overlaps { is_region(members, names.size) }
+
   claim every homes: List<Members> {
     if are_overlaps_of(homes, overlaps) { succeeds }
   }
@@ -112,7 +114,7 @@ fn refuse_gaps(names: [Text], overlaps: Map<Members, Int>) {
 // Returns the regions that have items, and their total. Starting with the overlaps of the most
 // sets, each region gets the items of its overlap that no earlier region has.
 fn split_into_regions(names: [Text], overlaps: Map<Members, Int>) -> (Map<Members, Int>, Int) {
-  proved require every members, _ in overlaps { is_region(members, names.size) }
+  proved require every members, count in overlaps { is_region(members, names.size) and count >= 0 }
 
   claim if succeeds {
     every members, count in overlaps { items_in_all(result.0, members) == count }
@@ -174,9 +176,15 @@ fn split_into_regions(names: [Text], overlaps: Map<Members, Int>) -> (Map<Member
 }
 
 fn shared_by(regions: Map<Members, Int>, members: Members) -> Int {
-  claim result == items_in_all(regions, members)
+  proved require regions.values().sum() <= Int.max_value(), every _, count in regions { count > 0 }
 
-  regions.map((region, count) => if is_among(members, region) { count } else { 0 }).sum()
+  claim result == items_in_all(regions, members) and result >= 0
+
+  parts = regions.map((region, count) => if is_among(members, region) { count } else { 0 })
+  prove every part in parts { part >= 0 }
+  prove parts.sum() == items_in_all(regions, members)
+  prove parts.sum() <= regions.values().sum()
+  parts.sum()
 }
 
 fn members_of(names: [Text], named: [Text]) -> Members {
@@ -194,6 +202,8 @@ fn members_of(names: [Text], named: [Text]) -> Members {
 }
 
 pub fn names_of(names: [Text], members: Members) -> List<Text> {
+  proved require every member in members { 0 <= member < names.size }
+
   claim result.size == members.size
   claim every i in 0..members.size { names.get(members[i]) == result[i] }
 

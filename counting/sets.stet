@@ -62,5 +62,9 @@ spec fn items_in(regions: Map<Members, Int>, set: Int) -> Int {
 }
 
 pub spec fn is_region(members: [Int], set_count: Int) -> Bool {
-  not members.is_empty() and is_rising(members) and every set in members { 0 <= set < set_count }
+  not members.is_empty() and are_positions(members, set_count)
+}
+
+pub spec fn are_positions(members: [Int], set_count: Int) -> Bool {
+  is_rising(members) and every set in members { 0 <= set < set_count }
 }

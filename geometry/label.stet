@@ -3,7 +3,7 @@
 // sure for a thin crescent as for a whole disc.
 
 import math { pi }
-import ../counting/sets { Members }
+import ../counting/sets { Members, is_region }
 import ./disc { Disc, Point, heading }
 import ./faces { Edge, Face }
 
@@ -22,6 +22,8 @@ data Wall { disc: Disc, side: F64 }
 
 // The room is 0 if no point was found in the face.
 pub fn roomiest_spot(discs: [Disc], members: Members, face: Face) -> Spot {
+  proved require is_region(members, discs.size), face.is_among(discs.size)
+
   claim if result.room > 0.0 { has_room(discs, members, result.point, result.room) }
 
   is_member = List.filled_by(discs.size, position => members.has(position))
@@ -52,6 +54,8 @@ pub fn roomiest_spot(discs: [Disc], members: Members, face: Face) -> Spot {
 }
 
 fn wall_at(discs: [Disc], edge: Edge) -> Wall {
+  proved require edge.arc.disc < discs.size
+
   Wall { disc: discs[edge.arc.disc], side: edge.side }
 }
 

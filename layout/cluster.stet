@@ -175,6 +175,9 @@ fn cluster_of(all: Sets, set_regions: [Members]) -> Cluster {
     invariant regions.values().sum() <= items_among(all, set_regions[..at])
     invariant every _, count in regions { count > 0 }
 
+    // The prover is slow to find this for itself.
+    prove all.counts.has(members) and is_region(members, all.names.size)
+
     circles = circles_of(members, circle_of)
     count = all.counts[members]
     prove items_among(all, set_regions[..at + 1]) <= items_among(all, set_regions)

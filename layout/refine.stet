@@ -4,7 +4,7 @@ import random
 import vectors { vec2 }
 import ../counting/sets { Members }
 import ../geometry/disc { Disc, Point }
-import ../geometry/faces { Face, find_faces }
+import ../geometry/faces { Face, are_faces, find_faces }
 import ./cluster { Cluster }
 import ./least_squares { Residual, Slope, minimize, sum_of_squares }
 import ./place { place, placing_order }
@@ -98,6 +98,8 @@ fn pair_residuals(cluster: Cluster, centers: [Point]) -> List<Residual> {
 // Compares the square roots of the areas. Comparing the areas themselves would let large regions
 // crush small ones, and would hardly mind a sliver that should be empty.
 fn region_residuals(cluster: Cluster, discs: [Disc], faces: Map<Members, Face>) -> List<Residual> {
+  proved require are_faces(faces, discs.size)
+
   var residuals = List<Residual>()
   for members, face in faces {
     wanted = F64(cluster.regions.get(members) else 0).sqrt()
