@@ -1,8 +1,6 @@
 // Compares what a picture shows with what's true. It measures the finished discs, so it takes
 // nothing on trust from the code that arranged them.
 
-must not panic
-
 import vectors { vec2 }
 import ./counting/sets { Members, Sets, is_region, names_of }
 import ./geometry/disc { Disc }

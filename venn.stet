@@ -7,6 +7,8 @@
 
 pub module
 
+must not panic
+
 import vectors { vec2 }
 import ./counting/sets as counting
 import ./geometry/disc { Disc }

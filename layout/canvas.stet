@@ -39,7 +39,7 @@ pub fn Picture.area_per_item(self) -> F64 { @scale * @scale }
 
 // An empty set gets a disc with no radius, in the middle of the canvas.
 pub fn draw(sets: Sets, canvas: Canvas) -> Picture {
-  require canvas.is_usable()
+  proved require canvas.is_usable()
 
   claim result.discs.size == sets.names.size
   claim every set, disc in result.discs {

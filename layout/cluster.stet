@@ -35,7 +35,16 @@ pub type Cluster {
 
 pub fn Cluster.size(self) -> Size { @radii.size }
 
+pub fn Cluster.item_count(self) -> Int {
+  counts = @regions.values()
+  prove every count in counts { count > 0 }
+  prove counts.sum() <= Int.max_value()
+  counts.sum()
+}
+
 pub fn Cluster.discs(self, centers: [Point]) -> List<Disc> {
+  proved require centers.size == @size()
+
   List.filled_by(@size(), i => Disc { center: centers[i], radius: @radii[i] })
 }
 
@@ -86,6 +95,8 @@ fn group_linked_regions(sets: Sets) -> List<List<Members>> {
     any group in result { group.has(members) }
   }
 
+  if sets.counts.is_empty() { return [] }
+
   // Sorting makes the picture the same whichever order the items or overlaps came in.
   regions = sets.counts.keys().sorted()
   roots = link_sets(regions, sets.names.size)
@@ -117,38 +128,37 @@ fn group_by_root(regions: [Members], roots: [Size]) -> Map<Size, List<Members>> 
   regions.group_by(members => roots[members[0]])
 }
 
-// Returns a number for each set, which is the same for those that a chain of regions joins.
+// Returns a number for each set, which is the same for those that a chain of regions joins. An
+// empty set's means nothing.
 fn link_sets(regions: [Members], set_count: Size) -> List<Size> {
-  proved require regions.size < 1 << 32, every members in regions { is_region(members, set_count) }
+  proved require 0 < regions.size < 1 << 32,
+    every members in regions { is_region(members, set_count) }
   claim result.size == set_count
   claim every members in regions {
     every set in members { result[set] == result[members[0]] }
   }
 
+  // It's the regions that are linked, since a UnionFind has room for as many as a Map can hold, but
+  // not for every number of sets. Each set goes with the last region that it's in.
+  var last_region = List.filled(set_count, u32(0))
+  for at, members in regions {
+    for set in members { last_region[set] = u32(at) }
+  }
+
   var linked = UnionFind.new()
   for at, members in regions {
-    invariant every done in regions[..at] {
-      every set in done {
-        linked.smallest_in_set(set) == linked.smallest_in_set(done[0])
-      }
-    }
+    invariant every done in 0..at { are_linked(linked, last_region, regions[done], done) }
 
-    for i, member in members {
-      invariant every done in regions[..at] {
-        every set in done {
-          linked.smallest_in_set(set) == linked.smallest_in_set(done[0])
-        }
-      }
+    for i, set in members {
+      invariant every done in 0..at { are_linked(linked, last_region, regions[done], done) }
+      invariant are_linked(linked, last_region, members[..i], at)
 
-      invariant every set in members[..i] {
-        linked.smallest_in_set(set) == linked.smallest_in_set(members[0])
-      }
-
-      _ = linked.union(members[0], member)
+      _ = linked.union(at, last_region[set])
     }
   }
 
-  linked.labels(set_count)
+  roots = linked.labels(regions.size)
+  last_region.map(at => roots[at])
 }
 
 fn cluster_of(all: Sets, set_regions: [Members]) -> Cluster {
@@ -323,6 +333,8 @@ pub fn Span.excess(self, distance: F64) -> F64 { distance - distance.clamp(@near
 // Where two circles look best: their overlap is exact, and rims that shouldn't cross are well
 // clear.
 pub fn Cluster.ideal_span(self, a: Size, b: Size) -> Span {
+  proved require a < @size(), b < @size()
+
   gap = 0.15 * min(@radii[a], @radii[b])
   match @ties[a][b] {
     :apart => Span { near: @radii[a] + @radii[b] + gap, far: F64.infinity() }

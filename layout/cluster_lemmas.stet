@@ -29,6 +29,13 @@ spec fn size_among(sets: Sets, regions: [Members], set: Int) -> Int {
   regions.sum(members => if members.has(set) { sets.counts.get(members) else 0 } else { 0 })
 }
 
+spec fn are_linked(linked: UnionFind, last_region: [u32], sets: [Int], region: Int) -> Bool {
+  every set in sets {
+    0 <= set < last_region.size
+      and linked.smallest_in_set(last_region[set]) == linked.smallest_in_set(region)
+  }
+}
+
 // The table is square, and its counts run from 0 to `most`.
 spec fn is_table(counts: [List<Int>], size: Int, most: Int) -> Bool {
   counts.size == size and every a in 0..size {

@@ -1,27 +1,32 @@
 // Moves some points to make a sum of squares small, by the Levenberg-Marquardt method.
 
-import math
-import vectors { vec2 }
-import ../geometry/disc { Point }
+// As a private function, `minimize` is proved not to panic for just the closures that it's given.
+part of refine
 
 // How fast a residual grows as one point moves along each axis.
-pub data Slope { point: Size, rate: Point }
+data Slope { point: Size, rate: Point }
 
 // A number that should be 0. Slopes for the same point add up.
-pub data Residual { value: F64, slopes: List<Slope> = [] }
+data Residual { value: F64, slopes: List<Slope> = [] }
+
+spec fn only_move(residuals: [Residual], point_count: Int) -> Bool {
+  every residual in residuals {
+    every slope in residual.slopes { slope.point < point_count }
+  }
+}
 
 const max_steps = 100
 
 // By now a step is too short to matter, so the points are at a minimum or a kink.
 const max_damping = 1e8
 
-pub fn sum_of_squares(residuals: [Residual]) -> F64 {
+fn sum_of_squares(residuals: [Residual]) -> F64 {
   math.sum_of(residuals, residual => residual.value * residual.value)
 }
 
 // Returns points that are no worse than those it was given. It stops once a step gains next to
 // nothing, compared both with what's left and with the smallest sum that matters to the caller.
-pub fn minimize(
+fn minimize(
   take start: List<Point>,
   smallest: F64,
   residuals_at: fn([Point]) -> List<Residual>,
@@ -51,6 +56,10 @@ pub fn minimize(
 // Solves (JᵀJ + damping) step = -Jᵀr by conjugate gradients, where J is the slopes and r the
 // values.
 fn damped_step(residuals: [Residual], size: Size, damping: F64) -> List<Point> {
+  proved require only_move(residuals, size)
+
+  claim result.size == size
+
   var step = List.filled(size, vec2(0.0, 0.0))
   var remainder = List.filled(size, vec2(0.0, 0.0))
   for residual in residuals { residual.spread(-residual.value, edit remainder) }
@@ -81,11 +90,19 @@ fn damped_step(residuals: [Residual], size: Size, damping: F64) -> List<Point> {
 }
 
 fn Residual.change_along(self, moves: [Point]) -> F64 {
+  proved require every slope in @slopes { slope.point < moves.size }
+
   math.sum_of(@slopes, slope => slope.rate.dot(moves[slope.point]))
 }
 
 fn Residual.spread(self, amount: F64, edit totals: [Point]) {
+  proved require every slope in @slopes { slope.point < totals.size }
+
   for slope in @slopes { totals[slope.point] += slope.rate * amount }
 }
 
-fn dot(a: [Point], b: [Point]) -> F64 { math.sum_of_pairs(a, b, (p, q) => p.dot(q)) }
+fn dot(a: [Point], b: [Point]) -> F64 {
+  proved require a.size == b.size
+
+  math.sum_of_pairs(a, b, (p, q) => p.dot(q))
+}

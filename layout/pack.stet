@@ -24,7 +24,7 @@ data Rows { middles: List<Point>, size: Point }
 
 // Centers the picture on a point. There has to be a cluster, and each has to have some area.
 pub fn pack(clusters: [List<Disc>], middle: Point, frame: Point) -> Packed {
-  require not clusters.is_empty()
+  proved require not clusters.is_empty(), every discs in clusters { not discs.is_empty() }
 
   // Every disc of every cluster is scaled by the same number.
   claim result.clusters.size == clusters.size
@@ -62,6 +62,8 @@ fn transposed(point: Point) -> Point { vec2(point.y, point.x) }
 // Turns a cluster so that the two discs that reach furthest are level, the earlier one on the left,
 // with most of the rest below them.
 fn level(discs: [Disc]) -> List<Disc> {
+  proved require not discs.is_empty()
+
   claim result.size == discs.size
     and every i, disc in discs { identical(result[i].radius, disc.radius) }
 
@@ -88,6 +90,8 @@ fn level(discs: [Disc]) -> List<Disc> {
 }
 
 fn bounds_of(discs: [Disc]) -> Bounds {
+  proved require not discs.is_empty()
+
   var low = discs[0].center, high = discs[0].center
   for disc in discs {
     low = vec2(min(low.x, disc.center.x - disc.radius), min(low.y, disc.center.y - disc.radius))
@@ -101,6 +105,10 @@ fn Rows.scale_in(self, frame: Point) -> F64 { min(frame.x / @size.x, frame.y / @
 
 // Takes the tallest boxes first, and tries every number of them in the first row.
 fn best_rows(boxes: [Bounds], gap: F64, frame: Point) -> Rows {
+  proved require not boxes.is_empty()
+
+  claim result.middles.size == boxes.size
+
   order = List.filled_by(boxes.size, i => i).sorted_by(i => -boxes[i].size.y)
   var width = boxes[order[0]].size.x
   var best = fill_rows(boxes, order, gap, width)
@@ -115,6 +123,10 @@ fn best_rows(boxes: [Bounds], gap: F64, frame: Point) -> Rows {
 
 // Starts a new row whenever the next box would make this one too wide. Each row is centered.
 fn fill_rows(boxes: [Bounds], order: [Int], gap: F64, max_width: F64) -> Rows {
+  proved require every i in order { 0 <= i < boxes.size }
+
+  claim result.middles.size == boxes.size
+
   var middles = List.filled(boxes.size, vec2(0.0, 0.0))
   var size = vec2(0.0, -gap), start = 0
   while start < order.size {

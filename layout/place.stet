@@ -12,11 +12,17 @@ const angles_around_anchor = 12
 // Starts with one circle, and goes on to whichever shares the most with those before it, after
 // multiplying by its bias.
 pub fn placing_order(cluster: Cluster, first: Size, biases: [F64]) -> List<Size> {
+  proved require first < cluster.size(), biases.size == cluster.size()
+
+  claim are_circles(result, cluster)
+
   var order: List<Size> = [first]
   var waiting = List.filled_by(cluster.size(), i => Size(i)).filter(i => i != first)
   var pulls = cluster.shared[first].map(count => F64(count))
   while waiting.find_max_by(i => pulls[i] * biases[i]) is some(at) {
     decreases waiting.size
+    invariant are_circles(order, cluster) and are_circles(waiting, cluster)
+    invariant pulls.size == cluster.size()
 
     next = waiting.remove(at)
     order.push(next)
@@ -26,8 +32,16 @@ pub fn placing_order(cluster: Cluster, first: Size, biases: [F64]) -> List<Size>
   order
 }
 
+spec fn are_circles(circles: [Size], cluster: Cluster) -> Bool {
+  every circle in circles { circle < cluster.size() }
+}
+
 // Returns each circle's center.
 pub fn place(cluster: Cluster, order: [Size]) -> List<Point> {
+  proved require are_circles(order, cluster)
+
+  claim result.size == cluster.size()
+
   var centers = List.filled(cluster.size(), vec2(0.0, 0.0))
   for at, circle in order {
     placed = order[..at]
@@ -43,6 +57,10 @@ pub fn place(cluster: Cluster, order: [Size]) -> List<Point> {
 
 // Returns points that are at the ideal distance from one placed circle, or from two.
 fn places_to_try(cluster: Cluster, centers: [Point], placed: [Size], circle: Size) -> List<Point> {
+  proved require centers.size == cluster.size(),
+    are_circles(placed, cluster),
+    circle < cluster.size()
+
   closest = placed.reversed().sorted_by(other => -cluster.shared[circle][other])
   orbits = closest.first_items(anchor_count).map(anchor => {
     span = cluster.ideal_span(circle, anchor)
@@ -77,6 +95,10 @@ fn strain_at(
   circle: Size,
   point: Point,
 ) -> F64 {
+  proved require centers.size == cluster.size(),
+    are_circles(placed, cluster),
+    circle < cluster.size()
+
   radius = cluster.radii[circle]
   var strain = 0.0, crowding = 0.0
   for other in placed {

@@ -1,12 +1,14 @@
 // Finds the arrangement of a cluster whose regions come closest to their wanted sizes.
 
+part least_squares
+
+import math
 import random
 import vectors { vec2 }
 import ../counting/sets { Members }
 import ../geometry/disc { Disc, Point }
 import ../geometry/faces { Face, are_faces, find_faces }
 import ./cluster { Cluster }
-import ./least_squares { Residual, Slope, minimize, sum_of_squares }
 import ./place { place, placing_order }
 
 // What a missing or false region adds to a score, however small the region is.
@@ -20,7 +22,9 @@ pub fn arrange(cluster: Cluster) -> List<Disc> {
     and every i, disc in result { identical(disc.radius, cluster.radii[i]) }
 
   var rng = random.new(0)
-  var best = List<Point>(), best_score = F64.infinity()
+
+  // Any arrangement beats this pile, unless its score is NaN. Even then, every circle has a center.
+  var best = List.filled(cluster.size(), vec2(0.0, 0.0)), best_score = F64.infinity()
   for attempt in 0..attempts_for(cluster.size()) {
     biases = List.filled_by(cluster.size(), _ => rng.normal().exp())
     placed = place(cluster, placing_order(cluster, attempt % cluster.size(), biases))
@@ -44,15 +48,27 @@ pub fn arrange(cluster: Cluster) -> List<Disc> {
 }
 
 // The work of one attempt grows faster than the square of the number of circles.
-fn attempts_for(circles: Size) -> Int { (1500 / circles / circles).clamp(1, 24) }
+fn attempts_for(circles: Size) -> Int {
+  proved require circles > 0
+
+  (1500 / circles / circles).clamp(1, 24)
+}
 
 // Brings every pair as near as it can to its ideal distance.
 fn relax(cluster: Cluster, take start: List<Point>) -> List<Point> {
+  proved require start.size == cluster.size()
+
+  claim result.size == cluster.size()
+
   minimize(start, smallest_set(cluster), centers => pair_residuals(cluster, centers))
 }
 
 // Brings every region as near as it can to its wanted size.
 fn refine(cluster: Cluster, take start: List<Point>) -> List<Point> {
+  proved require start.size == cluster.size()
+
+  claim result.size == cluster.size()
+
   minimize(start, smallest_set(cluster), centers => {
     discs = cluster.discs(centers)
     region_residuals(cluster, discs, find_faces(discs))
@@ -68,15 +84,21 @@ fn smallest_set(cluster: Cluster) -> F64 {
 
 // It's 0 for a perfect picture.
 fn score(cluster: Cluster, centers: [Point]) -> F64 {
+  proved require centers.size == cluster.size()
+
   discs = cluster.discs(centers)
   faces = find_faces(discs)
   faults = faces.count((members, _) => not cluster.regions.has(members))
     + cluster.regions.count((members, _) => not faces.has(members))
-  sum_of_squares(region_residuals(cluster, discs, faces)) / F64(cluster.regions.values().sum())
+  sum_of_squares(region_residuals(cluster, discs, faces)) / F64(cluster.item_count())
     + fault_cost * F64(faults)
 }
 
 fn pair_residuals(cluster: Cluster, centers: [Point]) -> List<Residual> {
+  proved require centers.size == cluster.size()
+
+  claim only_move(result, centers.size)
+
   var residuals = List<Residual>()
   for a in 0..centers.size {
     for b in 0..a {
@@ -99,6 +121,8 @@ fn pair_residuals(cluster: Cluster, centers: [Point]) -> List<Residual> {
 // crush small ones, and would hardly mind a sliver that should be empty.
 fn region_residuals(cluster: Cluster, discs: [Disc], faces: Map<Members, Face>) -> List<Residual> {
   proved require are_faces(faces, discs.size)
+
+  claim only_move(result, discs.size)
 
   var residuals = List<Residual>()
   for members, face in faces {
