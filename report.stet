@@ -46,21 +46,21 @@ pub data Drawn { size: F64, label: Label? }
 
 // Returns every region that has any area. Only those that are min_width wide somewhere get a label.
 pub fn measure(discs: [Disc], area_per_item: F64, min_width: F64) -> Map<Members, Drawn> {
-  spec faces = find_faces(discs)
-
   claim every members, _ in result { is_region(members, discs.size) }
 
   // No face is left out for being small.
   claim every members: Members {
-    result.has(members) == (faces.get(members) is some(face) and not (face.area(discs) <= 0.0))
+    result.has(members)
+      == (find_faces(discs).get(members) is some(face) and not (face.area(discs) <= 0.0))
   }
 
   claim every members, shown in result {
-    faces.get(members) is some(face) and identical(shown.size, face.area(discs) / area_per_item)
+    find_faces(discs).get(members) is some(face)
+      and identical(shown.size, face.area(discs) / area_per_item)
   }
 
   // A region has a label just if a dot that's min_width wide fits at the best spot that was found.
-  claim every members, face in faces {
+  claim every members, face in find_faces(discs) {
     if result.get(members) is some(shown) {
       room = roomiest_spot(discs, members, face).room
       match shown.label {
@@ -95,8 +95,11 @@ pub fn measure(discs: [Disc], area_per_item: F64, min_width: F64) -> Map<Members
 }
 
 // Lists each region that has items or is drawn, starting with those of the fewest sets.
+// allow(slow-guard): it goes through the drawn regions anyway.
 pub fn compare(sets: Sets, drawn: Map<Members, Drawn>, tolerance: F64) -> List<Region> {
-  proved require every members, _ in drawn { is_region(members, sets.names.size) }
+  require every members, _ in drawn {
+    every set in members { 0 <= set < sets.names.size }
+  }
 
   claim result.sum(region => region.wanted) == sets.total
   claim every region in result { is_judged_fairly(region, tolerance) }
@@ -119,33 +122,7 @@ pub fn compare(sets: Sets, drawn: Map<Members, Drawn>, tolerance: F64) -> List<R
 
   claim is_report_of(result, sets, drawn)
 
-  wanted = sets.counts.entry_list().map(entry => (copy entry.key, entry.value))
-  empty =
-    drawn.keys().filter(members => not sets.counts.has(members)).map(members => (copy members, 0))
-
-  // The empty regions add nothing to the total.
-  prove wanted.sum(entry => entry.1) == sets.total and empty.sum(entry => entry.1) == 0
-
-  prove every members, _ in sets.counts {
-    any entry in wanted { entry.0 == members }
-  }
-
-  prove every members, _ in drawn {
-    sets.counts.has(members) or any entry in empty { entry.0 == members }
-  }
-
-  listed = (wanted + empty).sorted_by(((members, _)) => (members.size, members[..]))
-
-  // Nor does sorting change it.
-  prove listed.sum(entry => entry.1) == sets.total
-
-  prove every (members, count) in listed { count == (sets.counts.get(members) else 0) }
-  prove every members: Members {
-    if sets.counts.has(members) or drawn.has(members) {
-      any entry in listed { entry.0 == members }
-    }
-  }
-
+  listed = wanted_sizes(sets, drawn)
   regions = listed.map(((members, count)) => {
     shown = drawn.get(members) else Drawn { size: 0.0, label: none }
     Region {
@@ -159,6 +136,50 @@ pub fn compare(sets: Sets, drawn: Map<Members, Drawn>, tolerance: F64) -> List<R
 
   prove every i in 0..listed.size { describes(regions[i], listed[i].0, sets, drawn) }
   regions
+}
+
+// Returns each region to list, in order, with the number of items that it has.
+fn wanted_sizes(sets: Sets, drawn: Map<Members, Drawn>) -> List<(Members, Int)> {
+  claim result.sum(entry => entry.1) == sets.total
+  claim result.size
+    == sets.counts.size + drawn.keys().count(members => not sets.counts.has(members))
+  claim every (members, count) in result {
+    (sets.counts.has(members) or drawn.has(members)) and count == (sets.counts.get(members) else 0)
+  }
+
+  claim every members: Members {
+    if sets.counts.has(members) or drawn.has(members) {
+      any entry in result { entry.0 == members }
+    }
+  }
+
+  wanted = sets.counts.entry_list().map(entry => (copy entry.key, entry.value))
+  empty =
+    drawn.keys().filter(members => not sets.counts.has(members)).map(members => (copy members, 0))
+
+  // Each region is in one list or the other.
+  prove (every members, _ in sets.counts {
+    any entry in wanted { entry.0 == members }
+  })
+    and every members, _ in drawn {
+      sets.counts.has(members) or any entry in empty { entry.0 == members }
+    }
+
+  // Each has its own count.
+  prove (every (members, count) in wanted { sets.counts.get(members) == count })
+    and every (members, count) in empty {
+      count == 0 and drawn.has(members) and not sets.counts.has(members)
+    }
+
+  // The empty regions add nothing to the total.
+  prove wanted.sum(entry => entry.1) == sets.total and empty.sum(entry => entry.1) == 0
+
+  listed = (wanted + empty).sorted_by(((members, _)) => (members.size, members[..]))
+
+  // Nor does sorting change it.
+  prove listed.sum(entry => entry.1) == sets.total
+
+  listed
 }
 
 fn fault_of(wanted: Int, drawn: Drawn, tolerance: F64) -> Fault? {

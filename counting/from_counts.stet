@@ -201,8 +201,9 @@ fn members_of(names: [Text], named: [Text]) -> Members {
   members
 }
 
+// allow(slow-guard): it goes through the members anyway.
 pub fn names_of(names: [Text], members: Members) -> List<Text> {
-  proved require every member in members { 0 <= member < names.size }
+  require every member in members { 0 <= member < names.size }
 
   claim result.size == members.size
   claim every i in 0..members.size { names.get(members[i]) == result[i] }

@@ -15,8 +15,8 @@ pub data Edge { arc: Arc, side: F64 }
 
 pub data Face { edges: List<Edge> = [] }
 
-pub spec fn Face.is_among(self, disc_count: Int) -> Bool {
-  not @edges.is_empty() and every edge in @edges { edge.arc.disc < disc_count }
+pub fn Face.is_among(self, disc_count: Int) -> Bool {
+  not @edges.is_empty() and @edges.all(edge => edge.arc.disc < disc_count)
 }
 
 // Each face is named as a region is, and has edges, which are on discs that exist.
@@ -146,8 +146,9 @@ fn toggle(edit members: Members, member: Int) {
 
 // Adds up the polygon of the edges' chords, and what each arc adds to it or takes away. Rounding
 // can leave the area of a face that's only a point at or just below 0.
+// allow(slow-guard): it goes through the edges anyway.
 pub fn Face.area(self, discs: [Disc]) -> F64 {
-  proved require @is_among(discs.size)
+  require @is_among(discs.size)
 
   // Measuring from one of its own corners keeps a small face from being lost in a large one's
   // digits.

@@ -3,7 +3,7 @@
 // sure for a thin crescent as for a whole disc.
 
 import math { pi }
-import ../counting/sets { Members, is_region }
+import ../counting/sets { Members }
 import ./disc { Disc, Point, heading }
 import ./faces { Edge, Face }
 
@@ -21,8 +21,9 @@ const noticeably_more = 1.0 + 1e-9
 data Wall { disc: Disc, side: F64 }
 
 // The room is 0 if no point was found in the face.
+// allow(slow-guard): it goes through the edges anyway.
 pub fn roomiest_spot(discs: [Disc], members: Members, face: Face) -> Spot {
-  proved require is_region(members, discs.size), face.is_among(discs.size)
+  require members.size > 0, 0 <= members[0] < discs.size, face.is_among(discs.size)
 
   claim if result.room > 0.0 { has_room(discs, members, result.point, result.room) }
 

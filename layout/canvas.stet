@@ -20,12 +20,12 @@ const max_aspect = 1e6
 // It's false if any number is NaN.
 pub fn Canvas.is_usable(self) -> Bool {
   frame = @frame()
+  short_side = min(frame.x, frame.y)
   @padding >= 0.0
     and @width <= longest_side
     and @height <= longest_side
-    and [frame.x, frame.y].all(
-      side => side >= shortest_side and side * max_aspect >= max(@width, @height)
-    )
+    and short_side >= shortest_side
+    and short_side * max_aspect >= max(@width, @height)
 }
 
 // The size of what's inside the padding.
@@ -39,7 +39,7 @@ pub fn Picture.area_per_item(self) -> F64 { @scale * @scale }
 
 // An empty set gets a disc with no radius, in the middle of the canvas.
 pub fn draw(sets: Sets, canvas: Canvas) -> Picture {
-  proved require canvas.is_usable()
+  require canvas.is_usable()
 
   claim result.discs.size == sets.names.size
   claim every set, disc in result.discs {

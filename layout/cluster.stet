@@ -43,7 +43,7 @@ pub fn Cluster.item_count(self) -> Int {
 }
 
 pub fn Cluster.discs(self, centers: [Point]) -> List<Disc> {
-  proved require centers.size == @size()
+  require centers.size == @size()
 
   List.filled_by(@size(), i => Disc { center: centers[i], radius: @radii[i] })
 }
@@ -170,6 +170,42 @@ fn cluster_of(all: Sets, set_regions: [Members]) -> Cluster {
   }
 
   sets = group_equal_sets(set_regions)
+  (regions, shared) = count_by_circle(all, set_regions, sets)
+  prove every circle, equal_sets in sets {
+    every set in equal_sets {
+      0 <= set < all.names.size
+        and 0 < all.size_of(set)
+        and shared[circle][circle] == all.size_of(set)
+        and have_same_items(all, set, equal_sets[0])
+    }
+  } by {
+    size_is_all_in_group(all, set_regions, set, equal_sets[0])
+  }
+
+  radii = List.filled_by(sets.size, i => radius_for(F64(shared[i][i])))
+  ties = List.filled_by(sets.size, a => {
+    List.filled_by(sets.size, b => tie_between(shared[a][a], shared[b][b], shared[a][b]))
+  })
+
+  Cluster { sets, radii, shared, ties, regions }
+}
+
+// Returns the count of each region of the circles, and how many items each two circles share.
+fn count_by_circle(
+  all: Sets,
+  set_regions: [Members],
+  sets: [Members],
+) -> (Map<Members, Int>, List<List<Int>>) {
+  proved require items_among(all, set_regions) <= all.total,
+    every members in set_regions { all.counts.has(members) }
+  proved require are_led_by_different_sets(sets)
+
+  claim result.0.values().sum() <= all.total and every _, count in result.0 { count > 0 }
+  claim is_table(result.1, sets.size, all.total)
+  claim every circle in 0..sets.size {
+    result.1[circle][circle] == size_among(all, set_regions, sets[circle][0])
+  }
+
   circle_of = Map.of_pairs(List.filled_by(sets.size, circle => (sets[circle][0], circle)))
   prove every set, circle in circle_of { 0 <= circle < sets.size and sets[circle][0] == set }
   prove every circle in 0..sets.size { circle_of.get(sets[circle][0]) == circle }
@@ -190,29 +226,15 @@ fn cluster_of(all: Sets, set_regions: [Members]) -> Cluster {
 
     circles = circles_of(members, circle_of)
     count = all.counts[members]
+    prove count == count_of(all, members) by { count_of_finds_each(all) }
+    prove items_among(all, set_regions[..at + 1]) == items_among(all, set_regions[..at]) + count
     prove items_among(all, set_regions[..at + 1]) <= items_among(all, set_regions)
     prove every circle in 0..sets.size { circles.has(circle) == members.has(sets[circle][0]) }
     regions[circles] = count
     add_shared(edit shared, circles, count)
   }
 
-  prove every circle, equal_sets in sets {
-    every set in equal_sets {
-      0 <= set < all.names.size
-        and 0 < all.size_of(set)
-        and shared[circle][circle] == all.size_of(set)
-        and have_same_items(all, set, equal_sets[0])
-    }
-  } by {
-    size_is_all_in_group(all, set_regions, set, equal_sets[0])
-  }
-
-  radii = List.filled_by(sets.size, i => radius_for(F64(shared[i][i])))
-  ties = List.filled_by(sets.size, a => {
-    List.filled_by(sets.size, b => tie_between(shared[a][a], shared[b][b], shared[a][b]))
-  })
-
-  Cluster { sets, radii, shared, ties, regions }
+  (regions, shared)
 }
 
 // Only the first of each circle's sets is in circle_of, so no circle is listed twice.
@@ -267,9 +289,7 @@ fn group_equal_sets(regions: [Members]) -> List<Members> {
     }
   }
 
-  claim every i in 0..result.size {
-    every j in 0..i { result[i].first() != result[j].first() }
-  }
+  claim are_led_by_different_sets(result)
 
   regions_of = regions_by_set(regions)
   groups = regions_of.keys().sorted().group_by(set => copy regions_of[set])
@@ -333,7 +353,7 @@ pub fn Span.excess(self, distance: F64) -> F64 { distance - distance.clamp(@near
 // Where two circles look best: their overlap is exact, and rims that shouldn't cross are well
 // clear.
 pub fn Cluster.ideal_span(self, a: Size, b: Size) -> Span {
-  proved require a < @size(), b < @size()
+  require a < @size(), b < @size()
 
   gap = 0.15 * min(@radii[a], @radii[b])
   match @ties[a][b] {

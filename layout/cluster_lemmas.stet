@@ -5,7 +5,7 @@ part of cluster
 // The group has some of the regions, and each set's items are all inside it or all outside it.
 spec fn is_whole(group: [Members], sets: Sets) -> Bool {
   not group.is_empty() and items_among(sets, group) <= sets.total and every members in group {
-    sets.counts.has(members) and every set in members { has_all_of(group, sets, set) }
+    sets.counts.keys().has(members) and every set in members { has_all_of(group, sets, set) }
   }
 }
 
@@ -19,20 +19,37 @@ spec fn has_all_of(group: [Members], sets: Sets, set: Int) -> Bool {
   }
 }
 
+// It avoids `get`, which can't be given a proof's lists, since their numbers have no limit.
+spec fn count_of(sets: Sets, members: Members) -> Int {
+  claim result >= 0
+
+  sets.counts.entry_list().sum(region => if region.key == members { region.value } else { 0 })
+}
+
+proof fn count_of_finds_each(sets: Sets) {
+  claim every members, count in sets.counts { count_of(sets, members) == count }
+}
+
 // How many items these regions have.
 spec fn items_among(sets: Sets, regions: [Members]) -> Int {
-  regions.sum(members => sets.counts.get(members) else 0)
+  regions.sum(members => count_of(sets, members))
 }
 
 // How many of one set's items these regions have.
 spec fn size_among(sets: Sets, regions: [Members], set: Int) -> Int {
-  regions.sum(members => if members.has(set) { sets.counts.get(members) else 0 } else { 0 })
+  regions.sum(members => if members.has(set) { count_of(sets, members) } else { 0 })
 }
 
 spec fn are_linked(linked: UnionFind, last_region: [u32], sets: [Int], region: Int) -> Bool {
   every set in sets {
     0 <= set < last_region.size
       and linked.smallest_in_set(last_region[set]) == linked.smallest_in_set(region)
+  }
+}
+
+spec fn are_led_by_different_sets(groups: [Members]) -> Bool {
+  every i in 0..groups.size {
+    groups[i].size > 0 and every j in 0..i { groups[i].first() != groups[j].first() }
   }
 }
 
@@ -91,6 +108,8 @@ proof fn root_group_is_whole(
   claim is_whole(group, sets)
 
   prove every members in group { regions.has(members) and roots[members[0]] == root }
+
+  count_of_finds_each(sets)
   prove items_among(sets, sets.counts.keys()) == sets.total
   prove items_among(sets, regions) == sets.total
   prove items_among(sets, group) <= items_among(sets, regions)
@@ -105,8 +124,25 @@ proof fn root_group_is_whole(
 
     prove size_among(sets, sets.counts.keys(), set) == sets.size_of(set)
     prove size_among(sets, regions, set) == sets.size_of(set)
-    prove size_among(sets, group, set) == size_among(sets, regions, set)
+    others_add_nothing(sets, regions, roots, root, set)
   }
+}
+
+proof fn others_add_nothing(sets: Sets, regions: [Members], roots: [Size], root: Size, set: Int) {
+  require every members in regions {
+    members.size > 0
+      and 0 <= members[0] < roots.size
+      and (roots[members[0]] == root or not members.has(set))
+  }
+
+  claim size_among(sets, regions.filter(members => roots[members[0]] == root), set)
+    == size_among(sets, regions, set)
+
+  filter_sum(
+    regions,
+    members => roots[members[0]] == root,
+    members => if members.has(set) { count_of(sets, members) } else { 0 },
+  )
 }
 
 // A set's size can be added up from its group's regions, by asking about any set that's equal to
@@ -118,4 +154,6 @@ proof fn size_is_all_in_group(sets: Sets, group: [Members], set: Int, equal: Int
   claim size_among(sets, group, equal) == sets.size_of(set)
   claim sets.size_of(set) > 0
   claim have_same_items(sets, set, equal)
+
+  count_of_finds_each(sets)
 }

@@ -23,8 +23,9 @@ data Bounds { middle: Point, size: Point }
 data Rows { middles: List<Point>, size: Point }
 
 // Centers the picture on a point. There has to be a cluster, and each has to have some area.
+// allow(slow-guard): it goes through the clusters anyway.
 pub fn pack(clusters: [List<Disc>], middle: Point, frame: Point) -> Packed {
-  proved require not clusters.is_empty(), every discs in clusters { not discs.is_empty() }
+  require not clusters.is_empty(), every discs in clusters { not discs.is_empty() }
 
   // Every disc of every cluster is scaled by the same number.
   claim result.clusters.size == clusters.size

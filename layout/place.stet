@@ -12,7 +12,7 @@ const angles_around_anchor = 12
 // Starts with one circle, and goes on to whichever shares the most with those before it, after
 // multiplying by its bias.
 pub fn placing_order(cluster: Cluster, first: Size, biases: [F64]) -> List<Size> {
-  proved require first < cluster.size(), biases.size == cluster.size()
+  require first < cluster.size(), biases.size == cluster.size()
 
   claim are_circles(result, cluster)
 
@@ -38,7 +38,7 @@ spec fn are_circles(circles: [Size], cluster: Cluster) -> Bool {
 
 // Returns each circle's center.
 pub fn place(cluster: Cluster, order: [Size]) -> List<Point> {
-  proved require are_circles(order, cluster)
+  require every circle in order { circle < cluster.size() }
 
   claim result.size == cluster.size()
 

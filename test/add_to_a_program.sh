@@ -1,0 +1,38 @@
+#!/bin/sh
+# Adds the package to a new project, as a user would. Stet proves it differently there, so this can
+# fail when `stet prove` passes here.
+set -eu
+
+package=$(cd "$(dirname "$0")/.." && pwd)
+work=$(mktemp -d)
+trap 'rm -rf "$work"' EXIT
+
+cd "$work"
+stet new user package empty > /dev/null
+cd user
+
+# Runs a command, which has to succeed without printing anything that matches the pattern.
+expect_no() {
+  pattern=$1
+  shift
+  if ! "$@" > "$work/printed" 2>&1 || grep -qE "$pattern" "$work/printed"; then
+    cat "$work/printed"
+    exit 1
+  fi
+}
+
+expect_no "NOT PROVED|NOT READY|could panic|of .panic." stet add "$package" charts/venn
+
+cat > user.stet <<'STET'
+pub module
+
+import charts/venn { Canvas, Diagram, LayoutError, Sets, SetsError }
+
+pub fn draw(audiences: [(Text, List<Text>)], canvas: Canvas) -> Diagram
+    fails SetsError | LayoutError {
+  venn.lay_out(Sets.from_items(audiences), canvas)
+}
+STET
+
+# A `proved require` on any pub function would make every user prove the package's claims again.
+expect_no "^Proved" stet prove
