@@ -39,7 +39,6 @@ pub fn Sets.from_counts(counts: [(List<Text>, Int)]) -> Sets fails SetsError {
     }
   } by {
     prove every set in members_of(names, named) { set == i }
-    prove members_of(names, named).has(i)
     prove items_in_all(regions, members_of(names, named)) == items_in(regions, i)
   }
 

@@ -118,11 +118,6 @@ fn room_at(discs: [Disc], is_member: [Bool], point: Point) -> F64 {
       every i in 0..position { room <= clearance(discs[i], is_member[i], point) }
     }
 
-    invariant if room > 0.0 {
-      room == F64.infinity()
-        or any i in 0..position { room == clearance(discs[i], is_member[i], point) }
-    }
-
     if disc.radius == 0.0 and not is_member[position] { continue }
     depth = disc.radius - (point - disc.center).length()
     room = min(room, if is_member[position] { depth } else { -depth })

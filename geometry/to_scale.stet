@@ -21,17 +21,4 @@ pub proof fn radius_gives_area(radius: F64, size: Int, scale: F64) {
   claim has_area_for(radius, size, scale * scale)
 
   prove 1e-16 <= scale.abs() <= 1e16
-
-  if size > 0 {
-    prove 1.0 <= F64(size) <= 1e19
-    rounding_is_small(F64(size), scale)
-  }
-}
-
-proof fn rounding_is_small(size: F64, scale: F64) {
-  require 1.0 <= size <= 1e19, 1e-16 <= scale.abs() <= 1e16
-
-  spec radius = (size / pi).sqrt() * scale
-  spec area = size * (scale * scale)
-  claim (pi * radius * radius - area).abs() <= 1e-14 * area
 }

@@ -53,7 +53,6 @@ pub fn draw(sets: Sets, canvas: Canvas) -> Picture {
 
   packed = pack(clusters.map(arrange), middle, canvas.frame())
   for i, cluster in clusters {
-    invariant discs.size == sets.names.size
     invariant every set, disc in discs {
       if sets.size_of(set) == 0 or any j in 0..i { clusters[j].has(set) } {
         is_radius_for(disc.radius, sets.size_of(set), packed.scale)
@@ -85,12 +84,7 @@ fn hand_out(circles: [Disc], owners: [Members], edit discs: [Disc]) {
 
   claim every set, disc in discs { is_handed_out(circles, owners, set, (old discs)[set], disc) }
 
-  spec before = discs
   for circle, equal_sets in owners {
-    invariant every set, disc in discs {
-      is_handed_out(circles, owners[..circle], set, before[set], disc)
-    }
-
     spec earlier = discs
     for at, set in equal_sets {
       invariant every other, disc in discs {

@@ -101,17 +101,8 @@ fn group_linked_regions(sets: Sets) -> List<List<Members>> {
   regions = sets.counts.keys().sorted()
   roots = link_sets(regions, sets.names.size)
   groups = group_by_root(regions, roots)
-  prove every members in regions {
-    groups.get(roots[members[0]]) is some(group)
-      and group.has(members)
-      and groups.values().has(group)
-  }
 
-  prove every members, _ in sets.counts { regions.has(members) }
-  prove is_permutation(regions, sets.counts.keys())
   prove every root, group in groups { is_whole(group, sets) } by {
-    prove not group.is_empty()
-    prove identical(group, regions.filter(members => roots[members[0]] == root))
     root_group_is_whole(sets, regions, roots, root, group)
   }
 
@@ -147,8 +138,6 @@ fn link_sets(regions: [Members], set_count: Size) -> List<Size> {
 
   var linked = UnionFind.new()
   for at, members in regions {
-    invariant every done in 0..at { are_linked(linked, last_region, regions[done], done) }
-
     for i, set in members {
       invariant every done in 0..at { are_linked(linked, last_region, regions[done], done) }
       invariant are_linked(linked, last_region, members[..i], at)
@@ -261,10 +250,7 @@ fn add_shared(edit shared: [List<Int>], circles: Members, count: Int) {
     every circle in circles { 0 <= circle < shared.size }
   claim is_added(old shared, shared, circles, circles, count)
 
-  spec before = shared
-  for i, a in circles {
-    invariant is_added(before, shared, circles[..i], circles, count)
-
+  for a in circles {
     spec earlier = shared
     for j, b in circles {
       invariant is_added(earlier, shared, [a], circles[..j], count)
@@ -326,8 +312,6 @@ fn regions_by_set(regions: [Members]) -> Map<Int, List<Int>> {
 
   var regions_of = Map<Int, List<Int>>()
   for position, members in regions {
-    invariant is_index_of(regions_of, regions, position, [])
-
     for at, set in members {
       invariant is_index_of(regions_of, regions, position, members[..at])
 

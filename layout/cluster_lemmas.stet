@@ -137,12 +137,6 @@ proof fn others_add_nothing(sets: Sets, regions: [Members], roots: [Size], root:
 
   claim size_among(sets, regions.filter(members => roots[members[0]] == root), set)
     == size_among(sets, regions, set)
-
-  filter_sum(
-    regions,
-    members => roots[members[0]] == root,
-    members => if members.has(set) { count_of(sets, members) } else { 0 },
-  )
 }
 
 // A set's size can be added up from its group's regions, by asking about any set that's equal to

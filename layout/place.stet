@@ -21,8 +21,6 @@ pub fn placing_order(cluster: Cluster, first: Size, biases: [F64]) -> List<Size>
   var pulls = cluster.shared[first].map(count => F64(count))
   while waiting.find_max_by(i => pulls[i] * biases[i]) is some(at) {
     decreases waiting.size
-    invariant are_circles(order, cluster) and are_circles(waiting, cluster)
-    invariant pulls.size == cluster.size()
 
     next = waiting.remove(at)
     order.push(next)
