@@ -12,6 +12,7 @@
 5. A region's drawn size is what the returned circles really show.
 6. Every visible region has a label point, which is inside that region and no other.
 7. The whole picture is on the canvas, and unrelated clusters never touch.
+8. No call panics.
 
 ## Other rules
 - The same sets and canvas always give the same picture, whatever order the items come in.
@@ -19,6 +20,7 @@
 - Sets with the same items get the same circle. An empty set's circle has a radius of 0, in the middle of the canvas.
 - Names are compared exactly. Two lists of items can't share a name, but a count may be repeated if it's the same each time. An item that a set lists twice counts once.
 - A set that's named in an overlap needs a count of its own, and the number of distinct items has to fit in an Int.
+- A region counts as drawn if its area works out above 0 in floats, so one whose area is lost in rounding doesn't.
 - A region that's drawn in several pieces gets one label, in the roomiest.
 - The picture is centered, and as large as fits. Clusters lie level in rows, tallest first, unless standing them in columns makes it a tenth larger.
 - A canvas's sides run from 1e-100 to 1e100, and the padding has to leave a millionth of the longer side each way. Beyond that, floats can't place the circles.
