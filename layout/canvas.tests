@@ -34,3 +34,12 @@ test "a canvas needs room to draw in" {
   padding = each(-1.0, 50.0, F64.nan(), F64.infinity())
   expect not Canvas { width: 200.0, height: 100.0, padding }.is_usable()
 }
+
+test "a canvas is usable up to each limit, and not just beyond it" {
+  (factor, is_usable) = each((1.0, true), (1.000_001, false))
+  expect Canvas { width: 1e100 * factor, height: 1e100 }.is_usable() == is_usable
+  expect Canvas { width: 1e100, height: 1e100 * factor }.is_usable() == is_usable
+  expect Canvas { width: 1e-100 / factor, height: 1e-100 }.is_usable() == is_usable
+  expect Canvas { width: 1e-100, height: 1e-100 / factor }.is_usable() == is_usable
+  expect Canvas { width: 1e6 * factor, height: 3.0, padding: 1.0 }.is_usable() == is_usable
+}
