@@ -15,6 +15,41 @@ test "two sets are drawn exactly" {
   ]
 }
 
+test "a small set is drawn across both of the large ones that it overlaps" {
+  sets = Sets.from_counts([
+    (["web"], 100_000),
+    (["print"], 80_000),
+    (["staff"], 100),
+    (["web", "staff"], 30),
+    (["print", "staff"], 30),
+  ])
+
+  expect faults_of(lay_out(sets, screen)) == []
+}
+
+test "a set isn't drawn far from those that it overlaps, even if circles can't show them all" {
+  sets = Sets.from_counts([
+    (["a"], 955),
+    (["b"], 7),
+    (["c"], 790),
+    (["d"], 9),
+    (["e"], 788),
+    (["f"], 5),
+    (["a", "c"], 5),
+    (["a", "e"], 6),
+    (["a", "f"], 5),
+    (["b", "e"], 7),
+    (["c", "d"], 9),
+    (["c", "e"], 775),
+    (["c", "f"], 5),
+    (["a", "c", "f"], 5),
+  ])
+
+  [a, _, c, d, ..] = lay_out(sets, screen).circles else panic("there are six")
+  expect (d.x - c.x).hypot(d.y - c.y) < d.radius + c.radius
+  expect (a.x - c.x).hypot(a.y - c.y) < a.radius + c.radius
+}
+
 test "a set that's made of two others has to be drawn with room of its own" {
   sets = Sets.from_items([("a", [1, 2]), ("b", [1]), ("c", [2])])
   expect faults_of(lay_out(sets, screen)).has(("a", :drawn_though_empty))
