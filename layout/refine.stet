@@ -8,11 +8,15 @@ import vectors { vec2 }
 import ../counting/sets { Members }
 import ../geometry/disc { Disc, Point }
 import ../geometry/faces { Face, are_faces, find_faces }
-import ./cluster { Cluster }
+import ./cluster { Cluster, Span }
 import ./place { place, placing_order }
 
 // What a missing or false region adds to a score, however small the region is.
 const fault_cost = 0.002
+
+// How hard two circles that have parted are pulled back. Any pull will do where nothing resists it,
+// and a strong one would bend the rest of a picture that can't be made true.
+const parted_pull = 0.1
 
 // Refining only finds the best arrangement near its start, so this tries several starts. The same
 // cluster always gets the same answer.
@@ -71,7 +75,7 @@ fn refine(cluster: Cluster, take start: List<Point>) -> List<Point> {
 
   minimize(start, smallest_set(cluster), centers => {
     discs = cluster.discs(centers)
-    region_residuals(cluster, discs, find_faces(discs))
+    region_residuals(cluster, discs, find_faces(discs)) + parted_residuals(cluster, centers)
   })
 }
 
@@ -102,19 +106,54 @@ fn pair_residuals(cluster: Cluster, centers: [Point]) -> List<Residual> {
   var residuals = List<Residual>()
   for a in 0..centers.size {
     for b in 0..a {
-      offset = centers[a] - centers[b]
       span = cluster.ideal_span(a, b)
-      distance = offset.length()
-      if span.near < distance < span.far { continue }
-
-      // Any direction will do to part two circles that have the same center.
-      rate = offset.normalize() else vec2(1.0, 0.0)
-      slopes: List<Slope> = [Slope { point: a, rate }, Slope { point: b, rate: -rate }]
-      residuals.push(Residual { value: span.excess(distance), slopes })
+      if span.near < (centers[a] - centers[b]).length() < span.far { continue }
+      residuals.push(distance_residual(centers, a, b, span, 1.0))
     }
   }
 
   residuals
+}
+
+// A region that isn't drawn has no slope, so its residual can't bring it back. These pull on each
+// pair that's apart though it should overlap, or nested though it should cross.
+fn parted_residuals(cluster: Cluster, centers: [Point]) -> List<Residual> {
+  proved require centers.size == cluster.size()
+
+  claim only_move(result, centers.size)
+
+  var residuals = List<Residual>()
+  for a in 0..centers.size {
+    for b in 0..a {
+      distance = (centers[a] - centers[b]).length()
+      are_apart = distance >= cluster.radii[a] + cluster.radii[b]
+      are_nested = distance <= (cluster.radii[a] - cluster.radii[b]).abs()
+      have_parted = match cluster.ties[a][b] {
+        :apart => false
+        :nested => are_apart
+        :crossing(_) => are_apart or are_nested
+      }
+
+      if have_parted {
+        residuals.push(distance_residual(centers, a, b, cluster.ideal_span(a, b), parted_pull))
+      }
+    }
+  }
+
+  residuals
+}
+
+fn distance_residual(centers: [Point], a: Size, b: Size, span: Span, weight: F64) -> Residual {
+  proved require a < centers.size, b < centers.size
+
+  claim every slope in result.slopes { slope.point < centers.size }
+
+  offset = centers[a] - centers[b]
+
+  // Any direction will do to part two circles that have the same center.
+  rate = (offset.normalize() else vec2(1.0, 0.0)) * weight
+  slopes: List<Slope> = [Slope { point: a, rate }, Slope { point: b, rate: -rate }]
+  Residual { value: span.excess(offset.length()) * weight, slopes }
 }
 
 // Compares the square roots of the areas. Comparing the areas themselves would let large regions
