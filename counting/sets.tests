@@ -5,6 +5,11 @@ test "each item is counted once, in the region of just its sets" {
   expect sets.total == 4
 }
 
+test "items can be borrowed, as the words of a text are" {
+  sets = Sets.from_items([("tea", "ann bo".words().list()), ("coffee", "bo cy".words().list())])
+  expect sets.counts == Map<Members, Int>.of_pairs([([0], 1), ([0, 1], 1), ([1], 1)])
+}
+
 test "two sets can't share a name" {
   expect Sets.from_items([("tea", [1]), ("tea", [2])]) fails :repeated_name("tea")
 }
