@@ -10,6 +10,14 @@ test "items can be borrowed, as the words of a text are" {
   expect sets.counts == Map<Members, Int>.of_pairs([([0], 1), ([0, 1], 1), ([1], 1)])
 }
 
+// This only compiles if `from_items` asks no more of an item than to be a key that can be copied.
+fn count_distinct<T: Key + Copy>(items: List<T>) -> Int { Sets.from_items([("all", items)]).total }
+
+test "any kind of key can be an item" {
+  expect count_distinct([true, false, true]) == 2
+  expect count_distinct(["ann", "bo", "ann"].map(name => (name.size, name))) == 2
+}
+
 test "two sets can't share a name" {
   expect Sets.from_items([("tea", [1]), ("tea", [2])]) fails :repeated_name("tea")
 }
