@@ -3,8 +3,7 @@
 part of sets
 
 // Takes each set's name and its items. An item that a set lists twice counts once.
-pub fn Sets.from_items<Item: Key + Copy + Owned>(sets: [(Text, List<Item>)]) -> Sets
-    fails SetsError {
+pub fn Sets.from_items<Item: Key + Copy>(sets: [(Text, List<Item>)]) -> Sets fails SetsError {
   claim succeeds == every i in 0..sets.size {
     every j in 0..i { sets[i].0 != sets[j].0 }
   }
@@ -33,7 +32,7 @@ pub fn Sets.from_items<Item: Key + Copy + Owned>(sets: [(Text, List<Item>)]) -> 
 }
 
 // Returns each distinct item's region.
-fn find_homes<Item: Key + Copy + Owned>(sets: [(Text, List<Item>)]) -> Map<Item, Members> {
+fn find_homes<Item: Key + Copy>(sets: [(Text, List<Item>)]) -> Map<Item, Members> {
   claim result.keys() == distinct_items(sets)
   claim every item: Item { (result.get(item) else []) == home_of(sets, item) }
   claim every _, members in result { is_region(members, sets.size) }
@@ -58,7 +57,7 @@ fn find_homes<Item: Key + Copy + Owned>(sets: [(Text, List<Item>)]) -> Map<Item,
   homes
 }
 
-fn tally<Item: Key + Copy + Owned>(homes: Map<Item, Members>) -> Map<Members, Int> {
+fn tally<Item: Key + Copy>(homes: Map<Item, Members>) -> Map<Members, Int> {
   claim result.values().sum() == homes.size
   claim every members, count in result { homes.values().has(members) and count > 0 }
   claim every members: Members {
