@@ -159,7 +159,11 @@ fn discs_of(circles: [Circle]) -> List<Disc> {
 
 // Returns the regions that are missing, drawn though empty, or the wrong size.
 pub fn Diagram.wrong_regions(self) -> List<Region> {
-  claim every wrong in result { wrong.fault is not none }
+  claim result.size == @regions.count(region => region.fault is not none)
+  claim every wrong in result {
+    wrong.fault is not none and any region in @regions { identical(wrong, region) }
+  }
+
   claim every region in @regions {
     if region.fault is not none {
       any wrong in result { identical(wrong, region) }

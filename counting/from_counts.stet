@@ -22,6 +22,21 @@ pub fn Sets.from_counts(counts: [(List<Text>, Int)]) -> Sets fails SetsError {
     }
   }
 
+  // No set is made up, and an overlap that isn't listed has no items.
+  claim if succeeds {
+    every name in result.names { counts.any(((named, _)) => named == [name]) }
+  }
+
+  claim if succeeds {
+    every region, _ in result.counts {
+      every members: Members {
+        if is_overlap_in(members, region) {
+          any (named, _) in counts { positions_of(result.names, named) == members }
+        }
+      }
+    }
+  }
+
   // Counts that were taken from real items are never refused, and give those items' regions.
   claim every homes: List<Members> {
     if are_counts_of(homes, set_names(counts), counts) {
@@ -40,6 +55,14 @@ pub fn Sets.from_counts(counts: [(List<Text>, Int)]) -> Sets fails SetsError {
   } by {
     prove every set in members_of(names, named) { set == i }
     prove items_in_all(regions, members_of(names, named)) == items_in(regions, i)
+  }
+
+  prove every region, _ in regions {
+    every members: Members {
+      if is_overlap_in(members, region) { overlaps.has(members) }
+    }
+  } by {
+    parts_are_listed(overlaps, regions, region, region, members)
   }
 
   Sets { names, counts: regions, total }
@@ -71,6 +94,12 @@ fn read_overlaps(names: [Text], counts: [(List<Text>, Int)]) -> Map<Members, Int
     every members, count in result { is_region(members, names.size) and count >= 0 }
   }
 
+  claim if succeeds {
+    every members, _ in result {
+      any (named, _) in counts { positions_of(names, named) == members }
+    }
+  }
+
   claim every homes: List<Members> {
     if are_counts_of(homes, names, counts) { succeeds and are_overlaps_of(homes, result) }
   }
@@ -97,6 +126,7 @@ fn read_overlaps(names: [Text], counts: [(List<Text>, Int)]) -> Map<Members, Int
 fn refuse_gaps(names: [Text], overlaps: Map<Members, Int>) {
   proved require every members, _ in overlaps { is_region(members, names.size) }
 
+  claim if succeeds { has_no_gaps(overlaps) }
   claim every homes: List<Members> {
     if are_overlaps_of(homes, overlaps) { succeeds }
   }

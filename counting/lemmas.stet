@@ -1,4 +1,4 @@
-// Facts for the proof of `split_into_regions`.
+// Facts for the proofs of `from_counts` and `split_into_regions`.
 
 part of sets
 
@@ -58,5 +58,42 @@ proof fn only_itself_is_as_large(inner: [Int], outer: [Int]) {
     }
 
     only_itself_is_as_large(rest, outer[..outer.size - 1])
+  }
+}
+
+// Leaving one set out of an overlap that has items gives an overlap that's listed.
+spec fn has_no_gaps(overlaps: Map<Members, Int>) -> Bool {
+  every members, count in overlaps {
+    count == 0
+      or members.size == 1
+      or every left_out in members { overlaps.has(members.filter(member => member != left_out)) }
+  }
+}
+
+// Goes from an overlap that a region is in to one of fewer sets, by leaving out a set at a time.
+proof fn parts_are_listed(
+  overlaps: Map<Members, Int>,
+  regions: Map<Members, Int>,
+  region: Members,
+  from: Members,
+  to: Members,
+) {
+  require has_no_gaps(overlaps), regions.has(region), every _, count in regions { count > 0 }
+  require every members, count in overlaps {
+    is_rising(members) and items_in_all(regions, members) == count
+  }
+
+  require overlaps.has(from), from.all(set => region.has(set))
+  claim if is_overlap_in(to, from) { overlaps.has(to) }
+  decreases from.size
+
+  if is_overlap_in(to, from) {
+    if from.first_where(set => not to.has(set)) is some(left_out) {
+      prove items_in_all(regions, from) > 0
+      parts_are_listed(overlaps, regions, region, from.filter(member => member != left_out), to)
+    } else {
+      only_itself_is_as_large(from, to)
+      only_itself_is_as_large(to, from)
+    }
   }
 }
