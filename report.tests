@@ -33,6 +33,13 @@ test "an empty region is reported, however thin it's drawn" {
     and region.fault == :drawn_though_empty
 }
 
+test "a sliver is measured when a smaller disc only just enters a larger one, or leaves it" {
+  (radius, width) = (each(0.999, 0.5, 1e-3, 1e-6), each(1e-7, 1e-10, 1e-13))
+  large = disc_at(0.0, 1.0)
+  expect measure([large, disc_at(1.0 + radius - width, radius)], 1.0, 0.1).has([0, 1])
+  expect measure([large, disc_at(1.0 - radius + width, radius)], 1.0, 0.1).has([1])
+}
+
 test "a speck is measured, however small it is" {
   radius = each(1e-3, 1e-9, 1e-100)
   drawn = measure([disc_at(0.0, radius), disc_at(0.5, 1.0)], pi, 0.1)[[0, 1]]
@@ -63,4 +70,15 @@ test "each region gets its own size, label and fault, those of the fewest sets f
     Region { sets: ["a", "b"], wanted: 4, drawn: 4.0, label: none, fault: :missing },
     Region { sets: ["b", "c"], wanted: 0, drawn: 0.5, label: third, fault: :drawn_though_empty },
   ]
+}
+
+test "a region's text says what's wrong with it" {
+  (fault, words) = each(
+    (Fault.missing, "missing"),
+    (Fault.drawn_though_empty, "drawn though empty"),
+    (Fault.wrong_size, "wrong size"),
+  )
+
+  region = Region { sets: ["a", "b"], wanted: 4, drawn: 2.5, label: none, fault }
+  expect "{region}" == "a & b only: wanted 4, drawn 2.5 ({words})"
 }

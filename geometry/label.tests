@@ -1,3 +1,4 @@
+import random
 import vectors { vec2 }
 import ./faces { find_faces }
 import ./model { GridDiscs, discs_at, distance_to_rims, on_grid }
@@ -47,4 +48,18 @@ test "a spot is in its face, and no point of a fine grid has much more room" (sp
 
 test "the roomier of two places along one rim is found" {
   expect spot_in(on_grid([(2, 4, 6), (5, 2, 2), (0, 5, 2)]), [0]).room > 2.48
+}
+
+test "a face with dozens of holes and bites is labeled in its roomiest part" {
+  var rng = random.new(each(0..20))
+  discs = [Disc { center: vec2(0.0, 0.0), radius: 1.0 }] + List.filled_by(40, _ => {
+    center = vec2(2.0 * rng.float() - 1.0, 2.0 * rng.float() - 1.0)
+    Disc { center, radius: 0.3 * rng.float().powi(2) }
+  })
+
+  room = spot_in(discs, [0]).room
+  for spot in 0..10_000 {
+    (x, y) = (F64(spot % 100) / 50.0 - 1.0, F64(spot / 100) / 50.0 - 1.0)
+    if discs_at(discs, x, y) == [0] { expect room >= 0.98 * distance_to_rims(discs, x, y) }
+  }
 }

@@ -62,3 +62,13 @@ test "a small set is drawn across the rims of two large ones, nested or apart" (
   rng.shuffle(edit counts)
   expect diagram_of(counts).wrong_regions() == []
 }
+
+test "two sets of any sizes are drawn to scale, but for what rounding costs" (seed: u32) {
+  var rng = random.new(seed)
+  [a, b, both] =
+    List.filled_by(3, _ => Int(rng.below(10.pow(rng.below(19))))) else panic("there are three")
+  rounding = 1e-14 * F64(a + b + both)
+  for region in diagram_of([(["a"], a + both), (["b"], b + both), (["a", "b"], both)]).regions {
+    expect region.drawn.is_near(F64(region.wanted), 1e-4 * F64(region.wanted) + rounding)
+  }
+}
