@@ -106,6 +106,13 @@ fn read_overlaps(names: [Text], counts: [(List<Text>, Int)]) -> Map<Members, Int
 
   var overlaps = Map<Members, Int>()
   for (named, count) in counts {
+    // A user's `stet add` has none of the saved proofs, and doesn't find this for itself.
+    invariant every homes: List<Members> {
+      if are_counts_of(homes, names, counts) {
+        every sets, shared in overlaps { shared == homes_in_all(homes, sets) }
+      }
+    }
+
     if named.is_empty() { fail SetsError.no_sets }
     if named.first_where(name => not names.has(name)) is some(name) { fail SetsError.no_size(name) }
     if count < 0 { fail SetsError.negative_count(named) }
