@@ -42,29 +42,31 @@ A region is the items that are in certain sets and in no other. Each has its `se
 | Fault | When |
 |-|-|
 | `:missing` | It has items, but isn't drawn, or is nowhere as wide as `min_width`. |
-| `:drawn_though_empty` | It has no items, but is drawn, however small. |
+| `:drawn_though_empty` | It has no items, but is drawn, even if it's too thin to see. |
 | `:wrong_size` | It's off by more than `tolerance` of its wanted size. |
 
 The tolerance is 5%, and `min_width` is a thousandth of the canvas's shorter side. To change them, call `venn.lay_out(sets, canvas, venn.Options { tolerance: 0.1, min_width: 2.0 })`.
 
-It's meant for a few sets, but has no limit. Five that overlap every way are laid out in about 2 ms, twelve in 50 ms and twenty in 2 s. Counting two million items takes 0.3 s. The time to read counts grows with their square: 4,000 take 0.07 s, and 32,000 take 4 s.
+A `drawn` size is worked out in floats, and can be off by about 1e-15 of the largest set's size. So a sliver that's smaller than that may go unreported.
+
+It's meant for a few sets, but has no limit, so set your own if the sets come from outside. Five that overlap every way are laid out in about 2 ms, twelve in 0.1 s and twenty in 1 s. A tangle of 160 takes 10 s, even with few items. Counting two million items takes 0.3 s. The time to read counts grows with their square: 4,000 take 0.07 s, and 32,000 take 4 s.
 
 ## What's proved
 The proofs take Stet's own libraries on trust, and `from_items` is checked for items that are Ints.
 - **No call panics,** though one can run out of memory. That every call ends is only tested. Stet can't yet carry this proof into your code, so a caller of `lay_out` can say `must only panic explicitly`, but not `must not panic`.
 - **Counts from items** are exact for each region and each set, and the regions' add up to the number of distinct items.
-- **Given counts** are accepted only if some sets could have them all. If they were taken from real items (as many as a list can hold), and list every set and every overlap that has items, they're always accepted, and give those items' exact regions.
+- **Given counts** are accepted only if some sets could have them all, with no items in an overlap that isn't listed. If they were taken from real items (as many as a list can hold), and list every set and every overlap that has items, they're always accepted, and give those items' exact regions.
 - **Circles are to scale.** `lay_out` refuses no sets, and returns a circle for each. Its radius is √(size / π) times one scale that all the circles share, whose square is `area_per_item`. If that's between 1e-30 and 1e30, each area is right to 14 digits, rounding included. That the scale suits the canvas, or is above 0 at all, is only tested.
 - **Each region is listed once** if it has items or is measured to have any area, and no other is. It has its own exact count, and the size and label that were measured for it on the returned circles. Finding the circles' regions and working out their areas are only tested.
-- **Faults follow the table above,** with the defaults given there, and each region that has one is among `wrong_regions`.
+- **Faults follow the table above,** with the defaults given there, and `wrong_regions` returns just the regions that have one. The proof takes a region to be too thin if it got no label. That such a region really is too thin is only tested.
 - **A label is inside its region and no other.** Its `room` is the distance to the nearest rim, as floats work it out, and is at least half of `min_width`. A region gets a label whenever the search finds such a point. That the search finds one where there is one is only tested.
 
 ## What's only tested
 Whole diagrams are generated with up to nine sets, from items and from counts, with varied canvases and options. They're checked against a slow way of measuring that shares no code with the package.
-- Every region of the circles is found, and its drawn size is its real area. An overlap of two equal circles is found even if it's as thin as floats allow.
+- Every region of the circles is found, and its drawn size is its real area. An overlap of two equal circles is found even if it's as thin as floats allow, and a sliver of unequal ones if it's 1e-13 of the larger's radius wide.
 - Each visible region has a label point, with at least 98% of the room of any point on a grid.
 - A set that has items gets a radius above 0, and areas are proportional to 12 digits on the largest and smallest canvases too.
 - A canvas is accepted up to the limits in NOTES.md, and refused beyond them.
 - The picture fills the canvas and stays inside the padding, and unrelated clusters never touch.
-- Two sets are drawn to scale, and so are samples of up to six that circles can show. The search is local, so it may miss a better arrangement.
+- Two sets of any sizes are drawn to scale, but for rounding. So are chains of very different sizes, a small set across the rims of two large ones, and samples of up to six of similar sizes that circles can show. The search is local, so it may miss a better arrangement.
 - The package can be added to a new project with no warning of panics, and leaves that project nothing to prove.
