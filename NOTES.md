@@ -1,10 +1,8 @@
 # Notes
 
 ## Open questions
-- **What does it mean when an overlap count is left out?** SPEC.md doesn't say. Here it means that the overlap is empty, since region counts can't be exact otherwise. So a caller who only knows the pairs is taken to say that no item is in three sets, and is refused if the pairs rule that out.
-- **When is a region missing?** Here, as soon as it's too thin to see, even if it's drawn to scale. An empty region is reported if it's drawn with any area that floats can measure, so its text may say "drawn 0.0 (drawn though empty)". Both err toward telling the user.
-- **What should give way when circles can't show the counts?** SPEC.md doesn't say. Here the picture with the least error and the fewest missing or false regions wins. So a small subset may be drawn outside its set, and be reported, if other sets leave it no room inside. The alternative is to keep every subset inside, and make up more overlaps.
-- **Should there be a limit on the number of sets or counts?** SPEC.md gives none, so there's none, and the time grows with about the cube of the number of tangled sets. The alternative is an option that refuses one.
+- **What's an ordinary audience?** The limit of one "no room" in twenty diagrams is for those, and the ticket doesn't define them. README.md says which audiences were measured.
+- **May shrinking hide a region?** `min_width` doesn't shrink with the picture, so a thin region can go missing at a smaller size. Here the size that places the most captions wins even then, as the ticket says, and the region is reported. The alternative is to rule such a size out.
 
 ## Rules that must always hold
 1. Each region's count is exact, and the counts add up to the number of distinct items.
@@ -15,14 +13,32 @@
 6. Every visible region has a label point, which is inside that region and no other.
 7. The whole picture is on the canvas, and unrelated clusters never touch.
 8. No call panics.
+9. Every caption that's asked for comes back exactly once, placed or left out with its reason.
+10. Placed captions never collide: boxes stay on the canvas and out of its padding, no two overlap, no line passes through a box, and no two lines cross. Touching is allowed.
+11. A caption never points at the wrong thing: an inside box is wholly in its own region, and a line ends in its own region or on its own rim.
 
 ## Other rules
+- An overlap that isn't listed is empty.
+- A region that's too thin to see is missing, even if it's drawn to scale.
+- Where circles can't show the counts, the least error wins, even if a subset sticks out. It's reported.
+- There's no limit on the number of sets or counts.
 - The same sets and canvas always give the same picture, whatever order the items come in.
 - Circles are in the order of their sets. Regions start with those of the fewest sets, and one that's neither wanted nor drawn isn't listed.
 - Sets with the same items get the same circle. An empty set's circle has a radius of 0, in the middle of the canvas.
 - Names are compared exactly. Two lists of items can't share a name, but a count may be repeated if it's the same each time. An item that a set lists twice counts once.
 - A set that's named in an overlap needs a count of its own, and the number of distinct items has to fit in an Int.
-- A region counts as drawn if its area works out above 0 in floats, so one whose area is lost in rounding doesn't.
+- A region counts as drawn if its area works out above 0 in floats, so one whose area is lost in rounding doesn't. An empty one may be reported as "drawn 0.0 (drawn though empty)".
 - A region that's drawn in several pieces gets one label, in the roomiest.
-- The picture is centered, and as large as fits. Clusters lie level in rows, tallest first, unless standing them in columns makes it a tenth larger.
+- The picture is centered, and as large as fits, unless it shrinks for captions. Clusters lie level in rows, tallest first, unless standing them in columns makes it a tenth larger.
 - A canvas's sides run from 1e-100 to 1e100, and each way the padding has to leave at least 1e-100 and a millionth of the longer side. Beyond that, floats can't place the circles.
+
+## Rules for captions
+- A caller can ask for the name of each set that has items, and the count of each region that has items, and may skip any. A width or height that isn't finite and above 0 is refused. Boxes are level, and never resized.
+- Captions come back with the names first, in the sets' order, and then the counts, in the regions' order. The same input gives the same captions.
+- A count is inside, centered on its region's label point, if its box lies wholly in the region there.
+- If a set has items that are in no other set, its name is stacked directly above that region's count, provided that the rectangle around both fits in the same way. If the count was skipped, the name alone has to fit. If the pair doesn't fit, the count is tried alone, and the name is called out.
+- Any other caption is a callout: a box outside every circle, and a straight line from its edge to the region's label point or the set's rim. Lines may cross circles, and should be short.
+- Names get room for callouts first, in the sets' order, and then counts, largest first, with ties in the regions' order.
+- A count whose region is missing is left out with "can't be seen". Any other caption that isn't placed has "no room".
+- With up to four sets of an ordinary audience on 800 by 500, names of 100 by 16 and counts of 50 by 16, at most one diagram in twenty has a "no room".
+- The picture may shrink about the canvas's center, keeping its arrangement, in steps of 5% down to 70%. The size that places the most captions wins, and the largest of those that tie. The area per item, label points and faults describe the circles that are returned.
