@@ -10,8 +10,12 @@ pub module
 must not panic
 
 import vectors { vec2 }
+import ./captions/caption
+import ./captions/page { Scene }
+import ./captions/request
 import ./counting/sets as counting
 import ./geometry/disc { Disc }
+import ./geometry/rect
 import ./geometry/to_scale { has_area_for, is_ordinary, is_radius_for, radius_gives_area }
 import ./layout/canvas as drawing
 import ./report
@@ -22,6 +26,13 @@ pub type Canvas = drawing.Canvas
 pub type Region = report.Region
 pub type Label = report.Label
 pub type Fault = report.Fault
+pub type Subject = request.Subject
+pub type BadCaptionSize = request.BadCaptionSize
+pub type Caption = caption.Caption
+pub type Placement = caption.Placement
+pub type Reason = caption.Reason
+pub type Extent = rect.Extent
+pub type Rect = rect.Rect
 
 pub data Options {
   // A region is the wrong size if it's off by more than this share of its wanted size.
@@ -118,12 +129,44 @@ pub fn lay_out(sets: Sets, canvas: Canvas, options: Options = Options {}) -> Dia
     report.is_report_of(result.regions, sets, drawn)
   }
 
+  refuse_bad_settings(canvas, options)
+  diagram_of(sets, drawing.draw(sets, canvas), options.min_width_on(canvas), options.tolerance)
+}
+
+pub data Captioned {
+  diagram: Diagram,
+  // The names come first, in the sets' order, and then the counts, in the regions' order.
+  captions: List<Caption>,
+}
+
+// Lays out a diagram, and places names and counts on it. `size_of` is asked about the name of each
+// set and the count of each region that has items. It returns the caption's size in the canvas's
+// units, or none to skip it.
+pub fn lay_out_with_captions(
+  sets: Sets,
+  canvas: Canvas,
+  size_of: pure fn(Subject) -> Extent?,
+  options: Options = Options {},
+) -> Captioned fails LayoutError | BadCaptionSize {
+  refuse_bad_settings(canvas, options)
+  requests = request.ask(sets, size_of)
+  min_width = options.min_width_on(canvas)
+  picture = drawing.draw(sets, canvas)
+  drawn = report.measure(picture.discs, picture.area_per_item(), min_width)
+  page = caption.place(Scene.new(sets, canvas, picture.discs, drawn), requests)
+  Captioned {
+    diagram: diagram_of(sets, picture, min_width, options.tolerance),
+    captions: caption.captions_on(page, requests),
+  }
+}
+
+fn refuse_bad_settings(canvas: Canvas, options: Options) fails LayoutError {
   if not canvas.is_usable() { fail LayoutError.bad_canvas }
   if not (options.tolerance >= 0.0) { fail LayoutError.bad_tolerance }
-  min_width = options.min_width_on(canvas)
-  if not (min_width >= 0.0) { fail LayoutError.bad_min_width }
+  if not (options.min_width_on(canvas) >= 0.0) { fail LayoutError.bad_min_width }
+}
 
-  picture = drawing.draw(sets, canvas)
+fn diagram_of(sets: Sets, picture: drawing.Picture, min_width: F64, tolerance: F64) -> Diagram {
   circles = List.filled_by(sets.names.size, i => {
     disc = picture.discs[i]
     Circle { name: sets.names[i], x: disc.center.x, y: disc.center.y, radius: disc.radius }
@@ -142,7 +185,7 @@ pub fn lay_out(sets: Sets, canvas: Canvas, options: Options = Options {}) -> Dia
   }
 
   drawn = report.measure(discs_of(circles), picture.area_per_item(), min_width)
-  regions = report.compare(sets, drawn, options.tolerance)
+  regions = report.compare(sets, drawn, tolerance)
   Diagram { circles, regions, area_per_item: picture.area_per_item() }
 }
 

@@ -11,6 +11,10 @@ pub data Rect { left: F64, top: F64, width: F64, height: F64 }
 
 pub data Line { from: Point, to: Point }
 
+pub fn Extent.is_usable(self) -> Bool {
+  0.0 < @width < F64.infinity() and 0.0 < @height < F64.infinity()
+}
+
 pub fn Extent.at(self, left: F64, top: F64) -> Rect {
   Rect { left, top, width: @width, height: @height }
 }
@@ -32,15 +36,16 @@ pub fn Rect.nearest_to(self, point: Point) -> Point {
   vec2(max(@left, min(point.x, @right())), max(@top, min(point.y, @bottom())))
 }
 
-// In these three, touching is allowed.
-pub fn Rect.is_inside(self, disc: Disc) -> Bool {
-  @corners().all(corner => (corner - disc.center).length() <= disc.radius)
+// These two aren't methods, since the package's users get a Rect's methods, and have no Disc.
+pub fn is_inside(rect: Rect, disc: Disc) -> Bool {
+  rect.corners().all(corner => (corner - disc.center).length() <= disc.radius)
 }
 
-pub fn Rect.is_outside(self, disc: Disc) -> Bool {
-  (@nearest_to(disc.center) - disc.center).length() >= disc.radius
+pub fn is_outside(rect: Rect, disc: Disc) -> Bool {
+  (rect.nearest_to(disc.center) - disc.center).length() >= disc.radius
 }
 
+// Rectangles that only touch miss each other.
 pub fn Rect.misses(self, other: Rect) -> Bool {
   @right() <= other.left
     or other.right() <= @left

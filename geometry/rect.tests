@@ -33,8 +33,8 @@ test "a rectangle is inside or outside a disc if all of its points are" (shape: 
   (x, y, radius) = (each(0..7), each(0..7), each(0..6))
   disc = Disc { center: vec2(F64(x), F64(y)), radius: F64(radius) }
   squares = shape.points().map(point => (point.0 - x).pow(2) + (point.1 - y).pow(2))
-  expect shape.rect().is_inside(disc) == squares.all(square => square <= radius * radius)
-  expect shape.rect().is_outside(disc) == squares.all(square => square >= radius * radius)
+  expect is_inside(shape.rect(), disc) == squares.all(square => square <= radius * radius)
+  expect is_outside(shape.rect(), disc) == squares.all(square => square >= radius * radius)
 }
 
 test "rectangles miss each other if they share no cell" (a: GridRect, b: GridRect) {

@@ -3,6 +3,7 @@
 import vectors { vec2 }
 import ../counting/sets { Members, Sets }
 import ../geometry/disc { Disc, Point }
+import ../geometry/rect { Rect }
 import ../geometry/to_scale { is_radius_for }
 import ./cluster { find_clusters }
 import ./pack { pack }
@@ -30,6 +31,14 @@ pub fn Canvas.is_usable(self) -> Bool {
 
 // The size of what's inside the padding.
 fn Canvas.frame(self) -> Point { vec2(@width - 2.0 * @padding, @height - 2.0 * @padding) }
+
+// Whether a box is on the canvas and out of its padding.
+pub fn Canvas.holds(self, box: Rect) -> Bool {
+  @padding <= box.left
+    and box.right() <= @width - @padding
+    and @padding <= box.top
+    and box.bottom() <= @height - @padding
+}
 
 // There's a disc for each set, in order. The scale is the side of a square that stands for one
 // item, and is 0 if there are no items.

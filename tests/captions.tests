@@ -1,0 +1,111 @@
+// Tries captions on small examples, as a user would ask for them.
+
+import vectors { vec2 }
+import venn { BadCaptionSize, Canvas, Captioned, Extent, Options, Rect, Sets, Subject }
+
+const square = Canvas { width: 400.0, height: 400.0 }
+const screen = Canvas { width: 600.0, height: 400.0, padding: 10.0 }
+
+fn sized(width: F64, height: F64 = 16.0) -> Extent { Extent { width, height } }
+
+fn captioned(sets: Sets, canvas: Canvas, name: Extent?, count: Extent?) -> Captioned {
+  venn.lay_out_with_captions(sets, canvas, subject => if subject is :name(_) {
+    name
+  } else {
+    count
+  })
+}
+
+fn summary(result: Captioned) -> List<Text> {
+  result.captions.map(caption => {
+    words = match caption.subject {
+      :name(name) => "{name}"
+      :count(_, count) => "{count}"
+    }
+
+    match caption.placement {
+      :inside(_) => "{words} inside"
+      :left_out(reason) => "{words} {reason}"
+    }
+  })
+}
+
+// Whether a caption is inside, and centered this far below the first region's label point.
+fn is_below_label(result: Captioned, caption: Int, offset: F64) -> Bool {
+  label = result.diagram.regions[0].label else return false
+  result.captions[caption].placement is :inside(box)
+    and (box.center() - vec2(label.x, label.y + offset)).length() < 1e-9
+}
+
+fn tea() -> Sets { Sets.from_counts([(["tea"], 100)]) }
+
+test "a name is stacked above its count" {
+  result = captioned(tea(), square, sized(40.0), sized(30.0))
+  expect result.captions.map(caption => caption.subject) == [:name("tea"), :count(["tea"], 100)]
+  expect is_below_label(result, 0, -8.0) and is_below_label(result, 1, 8.0)
+  expect result.diagram == venn.lay_out(tea(), square)
+}
+
+test "it's the rectangle around a name and its count that's centered" {
+  result = captioned(tea(), square, sized(40.0, 30.0), sized(90.0, 10.0))
+  expect is_below_label(result, 0, -5.0) and is_below_label(result, 1, 15.0)
+}
+
+test "a name or a count that's alone is centered on the label point" {
+  expect is_below_label(captioned(tea(), square, sized(40.0), none), 0, 0.0)
+  expect is_below_label(captioned(tea(), square, none, sized(30.0)), 0, 0.0)
+}
+
+test "two sets have room for all five captions" {
+  sets = Sets.from_counts([(["tea"], 120), (["coffee"], 200), (["tea", "coffee"], 45)])
+  result = captioned(sets, screen, sized(60.0), sized(30.0))
+  expect summary(result) == ["tea inside", "coffee inside", "75 inside", "155 inside", "45 inside"]
+  expect result.diagram == venn.lay_out(sets, screen)
+}
+
+test "a name that's far too large is left out, and its count is inside alone" {
+  result = captioned(tea(), square, sized(each(5000.0, F64.max_value())), sized(30.0))
+  expect summary(result) == ["tea no room", "100 inside"] and is_below_label(result, 1, 0.0)
+}
+
+test "the count of a region that's too thin to see is left out" {
+  sets = Sets.from_counts([(["a"], 1_000_000), (["b"], 999_999), (["a", "b"], 999_999)])
+  expect summary(captioned(sets, screen, none, sized(30.0))) == ["1 can't be seen", "999999 inside"]
+}
+
+test "asking for no captions gives the plain diagram" {
+  sets = Sets.from_items([("a", [1, 2]), ("b", [1]), ("c", [2])])
+  options = Options { tolerance: 0.5, min_width: 3.0 }
+  expect venn.lay_out_with_captions(sets, screen, _ => none, options)
+    == Captioned { diagram: venn.lay_out(sets, screen, options), captions: [] }
+}
+
+test "sets with no items have no captions" {
+  sets = each(Sets.from_counts([]), Sets.from_counts([(["a"], 0)]))
+  expect captioned(sets, screen, sized(60.0), sized(30.0)).captions == []
+}
+
+test "a width or a height that isn't finite and above 0 is refused" {
+  bad = each(0.0, -1.0, F64.infinity(), F64.nan())
+  size = each(sized(bad), sized(30.0, bad))
+  expect captioned(tea(), square, size, sized(30.0)) fails BadCaptionSize { subject: :name("tea") }
+  expect captioned(tea(), square, sized(40.0), size) fails BadCaptionSize {
+    subject: :count(_, 100),
+  }
+}
+
+test "a refusal says which caption has the bad size" {
+  expect "{BadCaptionSize { subject: :count(["a", "b"], 5) }}"
+    == "the count of a & b only needs a width and a height that are finite and above 0"
+}
+
+test "a bad canvas or option is refused with captions too" {
+  expect captioned(tea(), Canvas { width: -1.0, height: 1.0 }, none, none) fails :bad_canvas
+  expect venn.lay_out_with_captions(tea(), square, _ => none, Options {
+    tolerance: -1.0,
+  }) fails :bad_tolerance
+
+  expect venn.lay_out_with_captions(tea(), square, _ => none, Options {
+    min_width: -1.0,
+  }) fails :bad_min_width
+}
