@@ -33,6 +33,7 @@ pub type Placement = caption.Placement
 pub type Reason = caption.Reason
 pub type Extent = rect.Extent
 pub type Rect = rect.Rect
+pub type Line = rect.Line
 
 pub data Options {
   // A region is the wrong size if it's off by more than this share of its wanted size.

@@ -18,8 +18,8 @@ pub fn inside_boxes(scene: Scene, requests: [Request]) -> Map<Int, Rect> {
 
   // A count that's stacked under a name moves down from where it would be alone.
   for at, request in requests {
-    :set(set) = request.owner else continue
-    home: Members = [set]
+    if request.owner is not :set(_) { continue }
+    home = request.owner.home()
     if requests.find_where(other => other.owner is :region(members) and members == home)
         is some(count) {
       (top, bottom) = stacked_in(scene, home, request.size, requests[count].size) else continue

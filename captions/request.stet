@@ -29,6 +29,14 @@ pub BadCaptionSize is Shown {
 // This is a subject, by the positions of its sets.
 pub type Owner = set(Size) | region(Members)
 
+// Returns the region that a caption is in, if it's inside.
+pub fn Owner.home(self) -> Members {
+  match self {
+    :set(set) => [set]
+    :region(members) => members
+  }
+}
+
 pub data Request { subject: Subject, owner: Owner, size: Extent }
 
 // The names come first, in the sets' order, and then the counts, in the regions' order.

@@ -36,6 +36,12 @@ pub fn Rect.nearest_to(self, point: Point) -> Point {
   vec2(max(@left, min(point.x, @right())), max(@top, min(point.y, @bottom())))
 }
 
+pub fn Rect.has_on_edge(self, point: Point) -> Bool {
+  @left <= point.x <= @right()
+    and @top <= point.y <= @bottom()
+    and (point.x == @left or point.x == @right() or point.y == @top or point.y == @bottom())
+}
+
 // These two aren't methods, since the package's users get a Rect's methods, and have no Disc.
 pub fn is_inside(rect: Rect, disc: Disc) -> Bool {
   rect.corners().all(corner => (corner - disc.center).length() <= disc.radius)

@@ -1,10 +1,11 @@
 // Tries captions on small examples, as a user would ask for them.
 
 import vectors { vec2 }
-import venn { BadCaptionSize, Canvas, Captioned, Extent, Options, Rect, Sets, Subject }
+import venn { BadCaptionSize, Canvas, Captioned, Extent, Line, Options, Rect, Sets, Subject }
 
 const square = Canvas { width: 400.0, height: 400.0 }
 const screen = Canvas { width: 600.0, height: 400.0, padding: 10.0 }
+const page = Canvas { width: 800.0, height: 500.0, padding: 10.0 }
 
 fn sized(width: F64, height: F64 = 16.0) -> Extent { Extent { width, height } }
 
@@ -25,6 +26,7 @@ fn summary(result: Captioned) -> List<Text> {
 
     match caption.placement {
       :inside(_) => "{words} inside"
+      :callout(_, _) => "{words} called out"
       :left_out(reason) => "{words} {reason}"
     }
   })
@@ -35,6 +37,16 @@ fn is_below_label(result: Captioned, caption: Int, offset: F64) -> Bool {
   label = result.diagram.regions[0].label else return false
   result.captions[caption].placement is :inside(box)
     and (box.center() - vec2(label.x, label.y + offset)).length() < 1e-9
+}
+
+fn line_of(result: Captioned, caption: Int) -> Line {
+  :callout(_, line) = result.captions[caption].placement else panic("it isn't a callout")
+  line
+}
+
+fn ends_on_rim(result: Captioned, caption: Int, set: Int) -> Bool {
+  circle = result.diagram.circles[set]
+  (line_of(result, caption).to - vec2(circle.x, circle.y)).length().is_near(circle.radius, 1e-9)
 }
 
 fn tea() -> Sets { Sets.from_counts([(["tea"], 100)]) }
@@ -61,6 +73,70 @@ test "two sets have room for all five captions" {
   result = captioned(sets, screen, sized(60.0), sized(30.0))
   expect summary(result) == ["tea inside", "coffee inside", "75 inside", "155 inside", "45 inside"]
   expect result.diagram == venn.lay_out(sets, screen)
+}
+
+fn with_staff() -> Sets {
+  Sets.from_counts([
+    (["web"], 100_000),
+    (["print"], 80_000),
+    (["staff"], 100),
+    (["web", "staff"], 30),
+    (["print", "staff"], 30),
+  ])
+}
+
+test "a small set's name and counts are called out" {
+  result = captioned(with_staff(), page, sized(60.0), sized(50.0))
+  expect summary(result) == [
+    "web inside",
+    "print inside",
+    "staff called out",
+    "99970 inside",
+    "79970 inside",
+    "40 called out",
+    "30 called out",
+    "30 called out",
+  ]
+  expect result.diagram == venn.lay_out(with_staff(), page) and ends_on_rim(result, 2, 2)
+  for region in 2..5 {
+    label = result.diagram.regions[region].label else panic("it can be seen")
+    expect line_of(result, 3 + region).to == vec2(label.x, label.y)
+  }
+}
+
+test "equal sets have separate callouts to their rim, and an empty set has none" {
+  sets = Sets.from_counts([(["a"], 50), (["b"], 50), (["a", "b"], 50), (["c"], 0)])
+  result = captioned(sets, screen, sized(60.0), sized(30.0))
+  expect summary(result) == ["a called out", "b called out", "50 inside"]
+  expect ends_on_rim(result, 0, 0) and ends_on_rim(result, 1, 1)
+  expect line_of(result, 0).to != line_of(result, 1).to
+
+  // There's room for each box to stand a quarter of its height away.
+  expect line_of(result, each(0, 1)).length().is_near(4.0, 1e-6)
+}
+
+test "of four sets that overlap every way, only the missing regions' counts are left out" {
+  lists =
+    List.filled_by(4, i => ("{i}", List.filled_by(1600, n => n).filter(n => (n >> i) % 2 == 1)))
+  result = captioned(Sets.from_items(lists), page, sized(60.0), sized(30.0))
+  expect result.captions.size == 19
+  expect result.captions[..4].all(caption => caption.placement is not :left_out(_))
+  regions = result.diagram.regions
+  for i, caption in result.captions[4..] {
+    expect caption.subject == :count(regions[i].sets, 100)
+    expect caption.placement is not :left_out(:no_room)
+    expect (caption.placement is :left_out(:cant_be_seen)) == (regions[i].fault == :missing)
+  }
+
+  expect regions.count(region => region.fault == :missing) >= 2
+}
+
+test "if a name and its count don't fit together, it's the name that's called out" {
+  // Either would fit alone in the first case, and only the name in the second.
+  (count, expected) =
+    each((sized(30.0, 370.0), "100 inside"), (sized(100.0, 375.0), "100 called out"))
+  result = captioned(tea(), Canvas { ..screen, width: 700.0 }, sized(40.0), count)
+  expect summary(result) == ["tea called out", expected]
 }
 
 test "a name that's far too large is left out, and its count is inside alone" {

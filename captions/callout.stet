@@ -1,0 +1,196 @@
+// Finds the place for a callout whose line is shortest. It tries rows across the canvas, nearest
+// first. In each it works out just where the box is clear, so it finds room that's a tight fit.
+
+import arrays
+import vectors { vec2 }
+import ../geometry/disc { Disc, Point }
+import ../geometry/rect { Extent, Line, Rect }
+import ./page { Mark, Page }
+import ./request { Request }
+
+// The canvas is cut into this many steps each way, for the places that are tried.
+const steps = 64
+
+// A callout would like a gap around its box, which also lets its line be seen, and its line may be
+// longer by the detour to get one. Both are shares of the box's shorter side.
+const gap_share = 0.25
+const detour_share = 2.0
+
+// This share of the canvas's longer side keeps rounding from making shapes that touch overlap.
+const rounding_share = 1e-14
+
+// A stretch of one axis.
+data Span { low: F64, high: F64 }
+
+data Search {
+  page: read Page,
+  request: read Request,
+  target: Disc,
+  // Where the box's left and top can be, for it to be on the canvas.
+  lefts: Span,
+  tops: Span,
+  gap: F64,
+  rounding: F64,
+}
+
+pub fn find_callout(page: Page, request: Request) -> Mark? {
+  target = try page.scene.target_of(request.owner)
+  (canvas, size) = (page.scene.canvas, request.size)
+  if not canvas.holds(size.at(canvas.padding, canvas.padding)) { return none }
+
+  rounding = rounding_share * max(canvas.width, canvas.height)
+  lefts = starts_of(size.width + rounding, canvas.width, canvas.padding)
+  tops = starts_of(size.height + rounding, canvas.height, canvas.padding)
+  tight = Search { page, request, target, lefts, tops, gap: rounding, rounding }
+  (box, line) = try tight.shortest(F64.infinity())
+
+  side = min(size.width, size.height)
+  roomy = Search { ..tight, gap: rounding + gap_share * side }
+  best = roomy.shortest(line.length() + detour_share * side) else (box, line)
+  Mark { box: best.0, line: best.1 }
+}
+
+fn starts_of(length: F64, side: F64, padding: F64) -> Span {
+  Span { low: padding, high: max(padding, side - padding - length) }
+}
+
+fn Span.has(self, at: F64) -> Bool { @low <= at <= @high }
+fn Span.nearest_to(self, at: F64) -> F64 { max(@low, min(at, @high)) }
+
+// Returns points that are evenly spaced between the ends.
+fn Span.stops(self) -> List<F64> {
+  List.filled_by(steps - 1, i => @low + (@high - @low) * F64(i + 1) / F64(steps))
+}
+
+// Returns the best callout whose line is shorter than the limit.
+fn Search.shortest(self, limit: F64) -> (Rect, Line)? {
+  size = @request.size
+  centered = size.around(@target.center)
+  columns = @lefts.stops()
+  var best: (Rect, Line)? = none
+  var to_beat = limit
+  for top in @rows() {
+    if @distance_to_row(top, @target.center) - @target.radius >= to_beat { break }
+
+    for span in @free_spans(top) {
+      ends: List<F64> = [span.nearest_to(centered.left), span.low, span.high]
+      for left in ends + columns.filter(column => span.has(column)) {
+        box = size.at(left, top)
+        line = @line_for(box, to_beat) else continue
+        best = (box, line)
+
+        // Rounding mustn't choose between places that are as good as each other, as around a rim.
+        to_beat = line.length() - @rounding
+      }
+    }
+  }
+
+  best
+}
+
+// Returns the tops to try, starting with those that are nearest to the target. Besides evenly
+// spaced ones, they're level with the target, and just above and below each thing that's in the
+// way.
+fn Search.rows(self) -> List<F64> {
+  height = @request.size.height
+  margin = @gap + @rounding
+  var tops: List<F64> = [@target.center.y - height / 2.0, @tops.low, @tops.high]
+  for disc in @page.scene.discs {
+    reach = disc.radius + margin
+    tops.extend([disc.center.y - reach - height, disc.center.y + reach])
+  }
+
+  for _, mark in @page.marks {
+    if mark.line is not none {
+      tops.extend([mark.box.top - margin - height, mark.box.bottom() + margin])
+    }
+  }
+
+  (tops + @tops.stops())
+    .filter(top => @tops.has(top))
+    .sorted_by(top => (top + height / 2.0 - @target.center.y).abs())
+}
+
+fn Search.distance_to_row(self, top: F64, point: Point) -> F64 {
+  max(0.0, max(top - point.y, point.y - (top + @request.size.height)))
+}
+
+// Returns where the box's left can be in this row, with its gap from every disc and callout.
+fn Search.free_spans(self, top: F64) -> List<Span> {
+  var spans = List<Span>(), low = @lefts.low
+  for taken in @taken_spans(top).sorted_by(span => span.low) {
+    high = min(taken.low - @request.size.width, @lefts.high)
+    if low <= high { spans.push(Span { low, high }) }
+    low = max(low, taken.high)
+  }
+
+  if low <= @lefts.high { spans.push(Span { low, high: @lefts.high }) }
+  spans
+}
+
+// Returns the stretches of a row that no part of the box can be in.
+fn Search.taken_spans(self, top: F64) -> List<Span> {
+  var spans = List<Span>()
+  for disc in @page.scene.discs {
+    (reach, distance) = (disc.radius + @gap, @distance_to_row(top, disc.center))
+    if disc.radius > 0.0 and distance < reach {
+      half = ((reach - distance) * (reach + distance)).sqrt()
+      spans.push(Span { low: disc.center.x - half, high: disc.center.x + half })
+    }
+  }
+
+  band = Span { low: top - @gap, high: top + @request.size.height + @gap }
+  for _, mark in @page.marks {
+    line = mark.line else continue
+    if mark.box.top < band.high and band.low < mark.box.bottom() {
+      spans.push(Span { low: mark.box.left - @gap, high: mark.box.right() + @gap })
+    }
+
+    if part_between(line, band) is some(part) {
+      spans.push(Span { low: part.low - @gap, high: part.high + @gap })
+    }
+  }
+
+  spans
+}
+
+// Returns the xs of the part of a line that's between two ys.
+fn part_between(line: Line, band: Span) -> Span? {
+  Line { from, to } = line
+  if max(from.y, to.y) <= band.low or band.high <= min(from.y, to.y) { return none }
+  [a, b] = arrays.map([from, to], end => {
+    if band.has(end.y) { return end.x }
+    from.x + (to.x - from.x) * ((band.nearest_to(end.y) - from.y) / (to.y - from.y))
+  })
+
+  Span { low: min(a, b), high: max(a, b) }
+}
+
+// Returns the shortest line from a box to the target, if it's under the limit. If something is in
+// its way, one from a corner may still get past.
+fn Search.line_for(self, box: Rect, limit: F64) -> Line? {
+  direct = try @line_from(box.nearest_to(@target.center))
+  if not (direct.length() < limit) { return none }
+  if @allows(box, direct) { return direct }
+
+  var best: Line? = none
+  for corner in box.corners() {
+    line = @line_from(corner) else continue
+    if line.length() < (best?.length() else limit) and @allows(box, line) { best = line }
+  }
+
+  best
+}
+
+fn Search.line_from(self, from: Point) -> Line? {
+  outward = try (from - @target.center).normalize()
+  Line { from, to: @target.center + outward * @target.radius }
+}
+
+// A line also keeps off the other regions' label points, where their own lines may have to end.
+fn Search.allows(self, box: Rect, line: Line) -> Bool {
+  @page.allows(@request.owner, Mark { box, line }) and @page.scene.labels.all((_, label) => {
+    (point, side) = (vec2(label.x, label.y), min(label.room, 2.0 * @gap))
+    point == line.to or line.misses(Extent { width: side, height: side }.around(point))
+  })
+}
