@@ -11,7 +11,6 @@ must not panic
 
 import vectors { vec2 }
 import ./captions/caption
-import ./captions/page { Scene }
 import ./captions/request
 import ./counting/sets as counting
 import ./geometry/disc { Disc }
@@ -142,7 +141,8 @@ pub data Captioned {
 
 // Lays out a diagram, and places names and counts on it. `size_of` is asked about the name of each
 // set and the count of each region that has items. It returns the caption's size in the canvas's
-// units, or none to skip it.
+// units, or none to skip it. The picture shrinks, to 70% at the least, if that places more
+// captions.
 pub fn lay_out_with_captions(
   sets: Sets,
   canvas: Canvas,
@@ -152,13 +152,8 @@ pub fn lay_out_with_captions(
   refuse_bad_settings(canvas, options)
   requests = request.ask(sets, size_of)
   min_width = options.min_width_on(canvas)
-  picture = drawing.draw(sets, canvas)
-  drawn = report.measure(picture.discs, picture.area_per_item(), min_width)
-  page = caption.place(Scene.new(sets, canvas, picture.discs, drawn), requests)
-  Captioned {
-    diagram: diagram_of(sets, picture, min_width, options.tolerance),
-    captions: caption.captions_on(page, requests),
-  }
+  (picture, captions) = caption.fit(sets, canvas, drawing.draw(sets, canvas), min_width, requests)
+  Captioned { diagram: diagram_of(sets, picture, min_width, options.tolerance), captions }
 }
 
 fn refuse_bad_settings(canvas: Canvas, options: Options) fails LayoutError {

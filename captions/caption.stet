@@ -1,6 +1,9 @@
-// Decides where each caption goes.
+// Decides where each caption goes, and how far the picture shrinks to make room.
 
+import ../counting/sets { Sets }
 import ../geometry/rect { Line, Rect }
+import ../layout/canvas { Canvas, Picture }
+import ../report
 import ./callout { find_callout }
 import ./inside { inside_boxes }
 import ./page { Mark, Page, Scene }
@@ -30,7 +33,41 @@ pub type Placement =
 
 pub data Caption { subject: Subject, placement: Placement }
 
-pub fn place(take scene: Scene, requests: [Request]) -> Page {
+const smaller_shares = [0.95, 0.9, 0.85, 0.8, 0.75, 0.7]
+
+// Returns the picture at the largest of the sizes that place the most captions, and the captions.
+pub fn fit(
+  sets: Sets,
+  canvas: Canvas,
+  full: Picture,
+  min_width: F64,
+  requests: [Request],
+) -> (Picture, List<Caption>) {
+  var best_picture = full
+  var best = place(scene_of(sets, canvas, full, min_width), requests)
+
+  // Shrinking can't bring a missing region into sight.
+  most = requests.count(request => not is_hidden(best.scene, request))
+  for share in smaller_shares {
+    if best.marks.size >= most { break }
+
+    picture = full.shrunk(sets, canvas, share)
+    page = place(scene_of(sets, canvas, picture, min_width), requests)
+    if page.marks.size > best.marks.size {
+      best_picture = picture
+      best = page
+    }
+  }
+
+  (best_picture, captions_on(best, requests))
+}
+
+fn scene_of(sets: Sets, canvas: Canvas, picture: Picture, min_width: F64) -> Scene {
+  drawn = report.measure(picture.discs, picture.area_per_item(), min_width)
+  Scene.new(sets, canvas, picture.discs, drawn)
+}
+
+fn place(take scene: Scene, requests: [Request]) -> Page {
   var page = Page.new(scene)
   for at, box in inside_boxes(page.scene, requests) {
     page.add_if_allowed(at, requests[at].owner, Mark { box, line: none })
@@ -57,7 +94,7 @@ fn priority_of(subject: Subject) -> (Int, Int) {
 }
 
 // Returns a caption for each request, in the same order.
-pub fn captions_on(page: Page, requests: [Request]) -> List<Caption> {
+fn captions_on(page: Page, requests: [Request]) -> List<Caption> {
   List.filled_by(requests.size, at => Caption {
     subject: requests[at].subject,
     placement: match page.marks.get(at) {

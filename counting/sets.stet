@@ -57,6 +57,11 @@ pub type Sets {
 // The number of items in the set at this position.
 pub spec fn Sets.size_of(self, set: Int) -> Int { items_in(@counts, set) }
 
+// Works out `size_of`, which only claims can call.
+pub fn Sets.count_items(self, set: Int) -> Int {
+  @counts.entry_list().sum(region => if region.key.has(set) { region.value } else { 0 })
+}
+
 spec fn items_in(regions: Map<Members, Int>, set: Int) -> Int {
   regions.entry_list().sum(region => if region.key.has(set) { region.value } else { 0 })
 }

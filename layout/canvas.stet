@@ -2,7 +2,7 @@
 
 import vectors { vec2 }
 import ../counting/sets { Members, Sets }
-import ../geometry/disc { Disc, Point }
+import ../geometry/disc { Disc, Point, radius_for }
 import ../geometry/rect { Rect }
 import ../geometry/to_scale { is_radius_for }
 import ./cluster { find_clusters }
@@ -32,6 +32,8 @@ pub fn Canvas.is_usable(self) -> Bool {
 // The size of what's inside the padding.
 fn Canvas.frame(self) -> Point { vec2(@width - 2.0 * @padding, @height - 2.0 * @padding) }
 
+fn Canvas.middle(self) -> Point { vec2(@width, @height) * 0.5 }
+
 // Whether a box is on the canvas and out of its padding.
 pub fn Canvas.holds(self, box: Rect) -> Bool {
   @padding <= box.left
@@ -55,7 +57,7 @@ pub fn draw(sets: Sets, canvas: Canvas) -> Picture {
     is_radius_for(disc.radius, sets.size_of(set), result.scale)
   }
 
-  middle = vec2(canvas.width, canvas.height) * 0.5
+  middle = canvas.middle()
   var discs = List.filled(sets.names.size, Disc { center: middle, radius: 0.0 })
   clusters = find_clusters(sets)
   if clusters.is_empty() { return Picture { discs, scale: 0.0 } }
@@ -82,6 +84,18 @@ pub fn draw(sets: Sets, canvas: Canvas) -> Picture {
   }
 
   Picture { discs, scale: packed.scale }
+}
+
+// Returns the picture at a share of its size, about the middle of the canvas.
+pub fn Picture.shrunk(self, sets: Sets, canvas: Canvas, share: F64) -> Picture {
+  (middle, scale) = (canvas.middle(), @scale * share)
+  discs = List.filled_by(@discs.size, set => Disc {
+    center: middle + (@discs[set].center - middle) * share,
+    // Multiplying the old radius would round twice, and it wouldn't quite match the scale.
+    radius: radius_for(F64(sets.count_items(set))) * scale,
+  })
+
+  Picture { discs, scale }
 }
 
 // Gives each circle to the sets that it stands for.

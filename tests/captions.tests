@@ -139,6 +139,82 @@ test "if a name and its count don't fit together, it's the name that's called ou
   expect summary(result) == ["tea called out", expected]
 }
 
+fn all_and_staff() -> Sets {
+  Sets.from_counts([(["all"], 1000), (["staff"], 10), (["all", "staff"], 10)])
+}
+
+fn with_staff_name(size: Extent, options: Options = Options {}) -> Captioned {
+  venn.lay_out_with_captions(
+    all_and_staff(),
+    square,
+    subject => if subject == :name("staff") { size } else { none },
+    options,
+  )
+}
+
+fn has_radii(result: Captioned, large: F64, small: F64) -> Bool {
+  circles = result.diagram.circles
+  circles[0].radius.is_near(large, 1e-6) and circles[1].radius.is_near(small, 1e-6)
+}
+
+test "the picture shrinks to make room" {
+  result = with_staff_name(sized(200.0, 32.0))
+  expect summary(result) == ["staff called out"] and ends_on_rim(result, 0, 1)
+  expect has_radii(result, 160.0, 16.0)
+  full = venn.lay_out(all_and_staff(), square)
+  expect (result.diagram.area_per_item / full.area_per_item).is_near(0.64, 1e-12)
+}
+
+test "it shrinks no further than it has to, even if the box then touches the circle" {
+  // Each step of 5% leaves another 10 units above the large circle.
+  steps = F64(each(1..=6))
+  result = with_staff_name(sized(each(200.0, 400.0), 10.0 * steps - each(0.0, 9.9)))
+  expect summary(result) == ["staff called out"]
+  expect has_radii(result, 200.0 - 10.0 * steps, 20.0 - steps)
+}
+
+test "it doesn't shrink if even 70% wouldn't make room" {
+  result = with_staff_name(sized(200.0, each(60.1, 70.0)))
+  expect summary(result) == ["staff no room"] and has_radii(result, 200.0, 20.0)
+  expect result.diagram == venn.lay_out(all_and_staff(), square)
+}
+
+test "a region that shrinking makes too thin to see is missing" {
+  options = Options { min_width: 35.0 }
+  expect venn.lay_out(all_and_staff(), square, options).wrong_regions() == []
+  wrong = with_staff_name(sized(200.0, 32.0), options).diagram.wrong_regions()
+  expect wrong.map(region => "{region}") == ["all & staff only: wanted 10, drawn 10.0 (missing)"]
+}
+
+// The largest circle leaves a strip of 20 on either side, each of which holds one caption.
+// Shrinking to 70% only widens them to 35.
+fn in_two_strips(sets: Sets, is_wanted: pure fn(Subject) -> Bool) -> List<Text> {
+  summary(
+    venn.lay_out_with_captions(
+      sets,
+      Canvas { width: 140.0, height: 100.0 },
+      subject => if is_wanted(subject) { sized(19.0, 100.0) } else { none },
+    )
+  )
+}
+
+test "names get room first, and then counts, largest first, with ties in the regions' order" {
+  equal = Sets.from_items([("c", [1]), ("a", [1]), ("b", [1])])
+  expect in_two_strips(equal, _ => true)
+    == ["c called out", "a called out", "b no room", "1 no room"]
+
+  // These are nested, with regions of 5, 5 and 9 items from the outside in.
+  nested = Sets.from_items(
+    [("a", 19), ("b", 14), ("c", 9)].map(
+      ((name, size)) => (Text(name), List.filled_by(size, i => i))
+    )
+  )
+  expect in_two_strips(nested, subject => subject is :count(_, _))
+    == ["5 called out", "5 no room", "9 called out"]
+  expect in_two_strips(nested, subject => subject is :count(_, _) | :name("c"))
+    == ["c called out", "5 no room", "5 no room", "9 called out"]
+}
+
 test "a name that's far too large is left out, and its count is inside alone" {
   result = captioned(tea(), square, sized(each(5000.0, F64.max_value())), sized(30.0))
   expect summary(result) == ["tea no room", "100 inside"] and is_below_label(result, 1, 0.0)
