@@ -7,7 +7,7 @@ import venn { Canvas, Diagram, Fault, Options, Region, Sets }
 import ../geometry/disc { Disc }
 import ../geometry/model { areas_by_rows, discs_at, distance_to_rims }
 
-const names: List<Text> = ["a", "b", "c", "d", "e", "f", "g", "h", "i"]
+pub const names: List<Text> = ["a", "b", "c", "d", "e", "f", "g", "h", "i"]
 
 // A combination of sets is a number with a bit for each. A list of counts has the count of each
 // combination's region, so n sets need 2^n of them.
@@ -17,17 +17,17 @@ fn positions_in(combination: Int) -> List<Int> {
   List.filled_by(names.size, i => i).filter(i => (combination >> i) % 2 == 1)
 }
 
-fn names_in(combination: Int) -> List<Text> { positions_in(combination).map(i => names[i]) }
+pub fn names_in(combination: Int) -> List<Text> { positions_in(combination).map(i => names[i]) }
 
 fn members_of(region: Region) -> List<Int> {
   region.sets.map(name => names.find(name) else panic("unknown set"))
 }
 
-fn discs_of(diagram: Diagram) -> List<Disc> {
+pub fn discs_of(diagram: Diagram) -> List<Disc> {
   diagram.circles.map(circle => Disc { center: vec2(circle.x, circle.y), radius: circle.radius })
 }
 
-fn sets_with(counts: [Int]) -> Sets {
+pub fn sets_with(counts: [Int]) -> Sets {
   Sets.from_counts(List.filled_by(counts.size - 1, i => {
     overlap = i + 1
     parts = List.filled_by(counts.size, home => if (home & overlap) == overlap {
@@ -46,7 +46,7 @@ fn expect_rules(counts: [Int], canvas: Canvas) {
   expect_rules_of(venn.lay_out(sets_with(counts), canvas), counts, canvas, defaults)
 }
 
-fn expect_rules_of(diagram: Diagram, counts: [Int], canvas: Canvas, options: Options) {
+pub fn expect_rules_of(diagram: Diagram, counts: [Int], canvas: Canvas, options: Options) {
   expect_exact_counts(diagram, counts)
   expect_circles_to_scale(diagram, counts, canvas)
   expect_clusters_apart(diagram, counts)
@@ -211,11 +211,11 @@ test "the rules hold for very different sizes, on canvases with few digits to sp
   )
 }
 
-type SetCount = Int where 1 <= it <= 9
-type Percent = Int where 0 <= it <= 100
+pub type SetCount = Int where 1 <= it <= 9
+pub type Percent = Int where 0 <= it <= 100
 
 // A canvas of any shape and scale, and options to suit it.
-data Setting {
+pub data Setting {
   width: u8,
   height: u8,
   padding: u8,
@@ -225,7 +225,7 @@ data Setting {
   min_width: u8,
 }
 
-fn Setting.canvas(self) -> Canvas {
+pub fn Setting.canvas(self) -> Canvas {
   unit = 2.0.powi(@power_of_two)
   border = 2.0 * F64(@padding) + 1.0
   Canvas {
@@ -235,7 +235,7 @@ fn Setting.canvas(self) -> Canvas {
   }
 }
 
-fn Setting.options(self) -> Options {
+pub fn Setting.options(self) -> Options {
   canvas = @canvas()
   side = min(canvas.width, canvas.height) - 2.0 * canvas.padding
   Options { tolerance: F64(@tolerance) / 100.0, min_width: side * F64(@min_width) / 1000.0 }
@@ -243,7 +243,7 @@ fn Setting.options(self) -> Options {
 
 // Returns up to 24 combinations. They're of few sets for some seeds, which makes chains and
 // separate clusters, and of many for others, which makes tangles.
-fn random_homes(edit rng: random.Rng, sets: SetCount) -> List<Int> {
+pub fn random_homes(edit rng: random.Rng, sets: SetCount) -> List<Int> {
   most_sets = 1 + rng.below(sets)
   List.filled_by(1 + rng.below(24), _ => {
     var home = 0

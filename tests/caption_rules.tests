@@ -1,0 +1,278 @@
+// Checks the rules for captions on whole diagrams, with geometry that shares no code with the
+// package's.
+
+import random
+import vectors { Vec2, vec2 }
+import venn { Canvas, Caption, Captioned, Diagram, Extent, Line, Options, Rect, Region, Subject }
+import ./rules { SetCount, Setting, expect_rules_of, random_homes, sets_with }
+
+// Returns how far the box is from leaving a region, which is negative if it has. With no sets, the
+// region is what's outside every circle.
+fn clearance(diagram: Diagram, sets: [Text], box: Rect) -> F64 {
+  var least = F64.infinity()
+  for circle in diagram.circles.filter(circle => circle.radius > 0.0) {
+    (half_width, half_height) = (box.width / 2.0, box.height / 2.0)
+    (dx, dy) = ((box.left + half_width - circle.x).abs(), (box.top + half_height - circle.y).abs())
+    farthest = (dx + half_width).hypot(dy + half_height)
+    nearest = max(dx - half_width, 0.0).hypot(max(dy - half_height, 0.0))
+    least = min(
+      least,
+      if sets.has(circle.name) { circle.radius - farthest } else { nearest - circle.radius },
+    )
+  }
+
+  least
+}
+
+// Clips the line to the box, less a margin, and says whether any of it is left.
+fn passes_through(line: Line, box: Rect, margin: F64) -> Bool {
+  var enters = 0.0, leaves = 1.0
+  for (from, to, start, size) in [
+    (line.from.x, line.to.x, box.left, box.width),
+    (line.from.y, line.to.y, box.top, box.height),
+  ] {
+    (low, high) = (start + margin, start + size - margin)
+    if low >= high or (from == to and not low < from < high) { return false }
+    if from == to { continue }
+    (a, b) = ((low - from) / (to - from), (high - from) / (to - from))
+    enters = max(enters, min(a, b))
+    leaves = min(leaves, max(a, b))
+  }
+
+  enters < leaves
+}
+
+fn cross(a: Line, b: Line) -> Bool {
+  (along_a, along_b, apart) = (a.to - a.from, b.to - b.from, b.from - a.from)
+  turn = along_a.cross(along_b)
+
+  // Lines that are parallel but for rounding have no crossing point to solve for.
+  turn.abs() > 1e-9 * along_a.length() * along_b.length()
+    and 0.0 < apart.cross(along_b) / turn < 1.0
+    and 0.0 < apart.cross(along_a) / turn < 1.0
+}
+
+fn box_of(caption: Caption) -> Rect? {
+  match caption.placement {
+    :inside(box) | :callout(box, _) => box
+    :left_out(_) => none
+  }
+}
+
+fn expect_no_collisions(captions: [Caption], canvas: Canvas, rounding: F64) {
+  boxes = captions.filter_map(box_of)
+  for i, a in boxes {
+    expect canvas.padding <= a.left and a.left + a.width <= canvas.width - canvas.padding
+    expect canvas.padding <= a.top and a.top + a.height <= canvas.height - canvas.padding
+    for b in boxes[..i] {
+      expect min(a.left + a.width, b.left + b.width) <= max(a.left, b.left)
+        or min(a.top + a.height, b.top + b.height) <= max(a.top, b.top)
+    }
+  }
+
+  var lines = List<Line>()
+  for caption in captions {
+    :callout(_, line) = caption.placement else continue
+    expect not boxes.any(box => passes_through(line, box, rounding))
+    expect not lines.any(other => cross(line, other))
+    lines.push(line)
+  }
+}
+
+// Returns the region that a caption belongs in, if it has items.
+fn home_of(diagram: Diagram, subject: Subject) -> Region? {
+  sets: List<Text> = match subject {
+    :name(name) => [name]
+    :count(sets, _) => sets
+  }
+
+  diagram.regions.first_where(region => region.sets == sets and region.wanted > 0)
+}
+
+fn label_point(diagram: Diagram, subject: Subject) -> Vec2<F64>? {
+  label = try home_of(diagram, subject)?.label
+  vec2(label.x, label.y)
+}
+
+fn box_at(center: Vec2<F64>, width: F64, height: F64) -> Rect {
+  Rect { left: center.x - width / 2.0, top: center.y - height / 2.0, width, height }
+}
+
+// Returns where the rules put a caption's center if it's inside, for boxes that need this
+// clearance.
+fn inside_center(
+  diagram: Diagram,
+  sizes: Map<Subject, Extent>,
+  subject: Subject,
+  needed: F64,
+) -> Vec2<F64>? {
+  (region, point) = (try home_of(diagram, subject), try label_point(diagram, subject))
+  name = if region.sets.size == 1 { sizes.get(:name(region.sets[0])) } else { none }
+  if name is some(upper) and sizes.get(:count(region.sets, region.wanted)) is some(lower) {
+    both = box_at(point, max(upper.width, lower.width), upper.height + lower.height)
+    if clearance(diagram, region.sets, both) >= needed {
+      shift = if subject is :name(_) { -lower.height } else { upper.height }
+      return point + vec2(0.0, shift / 2.0)
+    }
+
+    if subject is :name(_) { return none }
+  }
+
+  size = try sizes.get(subject)
+  fits = clearance(diagram, region.sets, box_at(point, size.width, size.height)) >= needed
+  if fits { point } else { none }
+}
+
+fn expect_right_place(
+  diagram: Diagram,
+  sizes: Map<Subject, Extent>,
+  caption: Caption,
+  rounding: F64,
+) {
+  Caption { subject, placement } = caption
+  home = home_of(diagram, subject)
+  expect (placement is :left_out(:cant_be_seen))
+    == (subject is :count(_, _) and home?.fault == :missing)
+  if box_of(caption) is some(box) {
+    expect sizes.get(subject) == Extent { width: box.width, height: box.height }
+  }
+
+  // A box that only just fits may go either way.
+  centers = [-rounding, rounding].map(needed => inside_center(diagram, sizes, subject, needed))
+  if placement is :inside(box) {
+    center = vec2(box.left + box.width / 2.0, box.top + box.height / 2.0)
+    expect centers.any(each => each is some(point) and (point - center).length() <= rounding)
+    expect home is some(region) and clearance(diagram, region.sets, box) >= -rounding
+  } else {
+    expect centers[1] is none
+  }
+
+  :callout(box, line) = placement else return
+  expect clearance(diagram, [], box) >= -rounding
+
+  // The line starts in the box, and doesn't pass through it, so it starts on its edge.
+  expect box.left <= line.from.x <= box.left + box.width
+  expect box.top <= line.from.y <= box.top + box.height
+  match subject {
+    :count(_, _) => expect label_point(diagram, subject) == line.to
+    :name(name) => {
+      circle = diagram.circles.first_where(circle => circle.name == name) else panic("unknown set")
+      expect (line.to.x - circle.x).hypot(line.to.y - circle.y).is_near(circle.radius, rounding)
+    }
+  }
+}
+
+fn expect_shrunk_from(diagram: Diagram, full: Diagram, canvas: Canvas, rounding: F64) {
+  share = (diagram.area_per_item / full.area_per_item).sqrt()
+  expect [1.0, 0.95, 0.9, 0.85, 0.8, 0.75, 0.7].any(step => share.is_near(step, 1e-12))
+  middle = vec2(canvas.width, canvas.height) * 0.5
+  for i, circle in diagram.circles {
+    was = vec2(full.circles[i].x, full.circles[i].y)
+    expect (vec2(circle.x, circle.y) - middle.mix(was, share)).length() <= rounding
+  }
+}
+
+fn subjects_of(diagram: Diagram) -> List<Subject> {
+  diagram.circles.filter(circle => circle.radius > 0.0).map(circle => Subject.name(circle.name))
+    + diagram.regions
+      .filter(region => region.wanted > 0)
+      .map(region => Subject.count(region.sets, region.wanted))
+}
+
+// The sizes are in the order that the captions should come back.
+pub fn expect_caption_rules(result: Captioned, sizes: Map<Subject, Extent>, canvas: Canvas) {
+  rounding = 1e-14 * max(canvas.width, canvas.height)
+  expect result.captions.map(caption => caption.subject) == sizes.keys()
+  expect_no_collisions(result.captions, canvas, rounding)
+  for caption in result.captions { expect_right_place(result.diagram, sizes, caption, rounding) }
+}
+
+fn expect_all_rules(edit rng: random.Rng, sets: SetCount, canvas: Canvas, options: Options) {
+  var counts = List.filled(1 << sets, 0)
+  most_digits = rng.below(6)
+  for home in random_homes(edit rng, sets) {
+    counts[home] = 1 + rng.below(10.pow(rng.below(most_digits + 1)))
+  }
+
+  // Some diagrams have room to spare, and others are crowded. Few sizes are used, so some tie.
+  full = venn.lay_out(sets_with(counts), canvas, options)
+  unit = (min(canvas.width, canvas.height) - 2.0 * canvas.padding) / 2.0.powi(4 + rng.below(4))
+  var sizes = Map<Subject, Extent>()
+  for subject in subjects_of(full) {
+    (width, height) = (unit * F64(1 + rng.below(8)), unit * F64(1 + rng.below(3)))
+    if rng.below(5) > 0 { sizes[subject] = Extent { width, height } }
+  }
+
+  result =
+    venn.lay_out_with_captions(sets_with(counts), canvas, subject => sizes.get(subject), options)
+  expect_caption_rules(result, sizes, canvas)
+  expect_rules_of(result.diagram, counts, canvas, options)
+  expect_shrunk_from(result.diagram, full, canvas, 1e-14 * max(canvas.width, canvas.height))
+  expect result
+    == venn.lay_out_with_captions(sets_with(counts), canvas, subject => sizes.get(subject), options)
+}
+
+test "the rules hold for up to six sets, with any captions and options" (
+  seed: u32,
+  setting: Setting,
+) {
+  var rng = random.new(seed)
+  expect_all_rules(edit rng, SetCount(1 + rng.below(6)), setting.canvas(), setting.options())
+}
+
+test "the rules hold for captions on canvases with few digits to spare" (seed: u32) {
+  canvas = each(
+    Canvas { width: 1e6, height: 1.0 },
+    Canvas { width: 1.0, height: 1e6 },
+    Canvas { width: 1e6, height: 1e6, padding: 499_999.5 },
+    Canvas { width: 1e-100, height: 1e-100 },
+    Canvas { width: 1e100, height: 1e100 },
+  )
+  var rng = random.new(seed)
+  expect_all_rules(edit rng, 4, canvas, Options { min_width: 0.0 })
+}
+
+test "the rules hold for the smallest and largest boxes" {
+  canvas = Canvas { width: 600.0, height: 400.0, padding: 10.0 }
+  sets = sets_with([0, 50, 0, 30, 20, 1, 0, 1])
+  width = each(F64.from_bits(1), 1e-20, 580.0, F64.max_value())
+  size = Extent { width, height: each(F64.from_bits(1), 16.0, 380.0, F64.max_value()) }
+  sizes = Map.of(subjects_of(venn.lay_out(sets, canvas)), subject => (copy subject, size))
+  expect_caption_rules(venn.lay_out_with_captions(sets, canvas, _ => size), sizes, canvas)
+}
+
+test "a lone callout is about as near as any place on a grid, and is left out only if none is free" (
+  seed: u32,
+) {
+  var rng = random.new(seed)
+  var counts = List.filled(16, 0)
+  for home in random_homes(edit rng, 4) { counts[home] = 1 + rng.below(1000) }
+  canvas = Canvas { width: 400.0, height: 300.0 }
+  size = Extent { width: 20.0 + 200.0 * rng.float(), height: 5.0 + 100.0 * rng.float().powi(2) }
+  full = venn.lay_out(sets_with(counts), canvas)
+  subjects = subjects_of(full)
+  wanted = subjects[rng.below(subjects.size)]
+  Captioned { diagram, captions } = venn.lay_out_with_captions(
+    sets_with(counts),
+    canvas,
+    subject => if subject == wanted { size } else { none },
+  )
+
+  // The search may miss room with less than one of its steps to spare.
+  step = canvas.height / 64.0
+  for spot in 0..2601 {
+    left = (canvas.width - size.width) * F64(spot % 51) / 50.0
+    top = (canvas.height - size.height) * F64(spot / 51) / 50.0
+    box = Rect { left, top, width: size.width, height: size.height }
+    if diagram != full or captions[0].placement is :left_out(:no_room) {
+      expect clearance(full, [], box) < step
+    }
+
+    if captions[0].placement is :callout(_, line) and clearance(diagram, [], box) >= step {
+      corner = vec2(left, top)
+      nearest = line.to.max(corner).min(corner + vec2(size.width, size.height))
+      detour = 2.0 * min(size.width, size.height)
+      expect (line.to - line.from).length() <= (line.to - nearest).length() + detour + step
+    }
+  }
+}
