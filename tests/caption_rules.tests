@@ -172,7 +172,7 @@ fn expect_shrunk_from(diagram: Diagram, full: Diagram, canvas: Canvas, rounding:
   }
 }
 
-fn subjects_of(diagram: Diagram) -> List<Subject> {
+pub fn subjects_of(diagram: Diagram) -> List<Subject> {
   diagram.circles.filter(circle => circle.radius > 0.0).map(circle => Subject.name(circle.name))
     + diagram.regions
       .filter(region => region.wanted > 0)
