@@ -23,7 +23,7 @@ fn main() {
   ])
 
   canvas = Canvas { width: 800.0, height: 500.0, padding: 10.0 }
-  diagram = venn.lay_out(audiences, canvas)
-  Console.print(svg.draw(diagram, canvas).xml())
-  for region in diagram.wrong_regions() { Log.line("{region}") }
+  captioned = venn.lay_out_with_captions(audiences, canvas, subject => svg.caption_size(subject))
+  Console.print(svg.draw(captioned, canvas).xml())
+  for region in captioned.diagram.wrong_regions() { Log.line("{region}") }
 }
