@@ -62,7 +62,7 @@ fn Span.stops(self) -> List<F64> {
   List.filled_by(steps - 1, i => @low + (@high - @low) * F64(i + 1) / F64(steps))
 }
 
-// Returns the best callout whose line is shorter than the limit.
+// Returns the callout whose line costs least, if that's under the limit.
 fn Search.shortest(self, limit: F64) -> (Rect, Line)? {
   size = @request.size
   centered = size.around(@target.center)
@@ -77,10 +77,13 @@ fn Search.shortest(self, limit: F64) -> (Rect, Line)? {
       for left in ends + columns.filter(column => span.has(column)) {
         box = size.at(left, top)
         line = @line_for(box, to_beat) else continue
-        best = (box, line)
+        cost = @cost_of(line)
+        if cost < to_beat {
+          best = (box, line)
 
-        // Rounding mustn't choose between places that are as good as each other, as around a rim.
-        to_beat = line.length() - @rounding
+          // Rounding mustn't choose between places that are as good as each other, as around a rim.
+          to_beat = cost - @rounding
+        }
       }
     }
   }
@@ -164,6 +167,21 @@ fn part_between(line: Line, band: Span) -> Span? {
   })
 
   Span { low: min(a, b), high: max(a, b) }
+}
+
+// A line costs its length. A name's costs up to four gaps more if it ends near another rim, where a
+// reader could take it for that set's.
+fn Search.cost_of(self, line: Line) -> F64 {
+  if @request.owner is :region(_) { return line.length() }
+
+  var doubt = 0.0
+  for disc in @page.scene.discs {
+    if disc.radius > 0.0 and disc != @target {
+      doubt = max(doubt, 4.0 * @gap - ((line.to - disc.center).length() - disc.radius).abs())
+    }
+  }
+
+  line.length() + doubt
 }
 
 // Returns the shortest line from a box to the target, if it's under the limit. If something is in

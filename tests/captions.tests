@@ -1,5 +1,6 @@
 // Tries captions on small examples, as a user would ask for them.
 
+import random
 import vectors { vec2 }
 import venn { BadCaptionSize, Canvas, Captioned, Extent, Line, Options, Rect, Sets, Subject }
 
@@ -113,6 +114,20 @@ test "equal sets have separate callouts to their rim, and an empty set has none"
 
   // There's room for each box to stand a quarter of its height away.
   expect line_of(result, each(0, 1)).length().is_near(4.0, 1e-6)
+}
+
+test "a name's line doesn't end beside another rim" {
+  // Four sets that overlap every way, of which some have a crossing at the side of their rim.
+  var rng = random.new(u32(each(0..40)))
+  lists =
+    List.filled_by(4, i => ("{i}", List.filled_by(100 + rng.below(300), _ => Int(rng.below(600)))))
+  result = captioned(Sets.from_items(lists), page, sized(150.0), none)
+  for i, caption in result.captions {
+    :callout(_, line) = caption.placement else continue
+    for j, other in result.diagram.circles {
+      expect i == j or ((line.to - vec2(other.x, other.y)).length() - other.radius).abs() > 8.0
+    }
+  }
 }
 
 test "of four sets that overlap every way, only the missing regions' counts are left out" {
