@@ -12,6 +12,7 @@ must not panic
 import vectors { vec2 }
 import ./captions/caption
 import ./captions/request
+import ./captions/rules { can_be_asked_for, is_subject_of, is_true_to, keeps_size, never_collide }
 import ./counting/sets as counting
 import ./geometry/disc { Disc }
 import ./geometry/rect
@@ -129,8 +130,12 @@ pub fn lay_out(sets: Sets, canvas: Canvas, options: Options = Options {}) -> Dia
     report.is_report_of(result.regions, sets, drawn)
   }
 
-  refuse_bad_settings(canvas, options)
-  diagram_of(sets, drawing.draw(sets, canvas), options.min_width_on(canvas), options.tolerance)
+  diagram_of(
+    sets,
+    full_picture(sets, canvas, options),
+    options.min_width_on(canvas),
+    options.tolerance,
+  )
 }
 
 pub data Captioned {
@@ -149,20 +154,72 @@ pub fn lay_out_with_captions(
   size_of: pure fn(Subject) -> Extent?,
   options: Options = Options {},
 ) -> Captioned fails LayoutError | BadCaptionSize {
-  refuse_bad_settings(canvas, options)
+  claim succeeds
+    == (canvas.is_usable()
+      and options.tolerance >= 0.0
+      and (options.min_width else 0.0) >= 0.0
+      and every subject: Subject {
+        if can_be_asked_for(subject, sets) and size_of(subject) is some(size) {
+          size.width.is_finite()
+            and size.width > 0.0
+            and size.height.is_finite()
+            and size.height > 0.0
+        }
+      })
+
+  // Every caption that's asked for comes back exactly once, and no other does.
+  claim if succeeds {
+    every subject: Subject {
+      (any each in result.captions { each.subject == subject })
+        == (can_be_asked_for(subject, sets) and size_of(subject) is not none)
+    }
+  }
+
+  claim if succeeds { result.captions.all_distinct(each => each.subject) }
+  claim if succeeds {
+    every each in result.captions { keeps_size(each.placement, size_of(each.subject)) }
+  }
+
+  claim if succeeds { never_collide(result.captions, canvas) }
+
+  // No caption points at the wrong thing, or gives the wrong reason, for the returned circles.
+  claim if succeeds {
+    discs = discs_of(result.diagram.circles)
+    drawn = report.measure(discs, result.diagram.area_per_item, options.min_width_on(canvas))
+    every each in result.captions {
+      any owner: request.Owner {
+        is_subject_of(each.subject, owner, sets) and is_true_to(each.placement, owner, discs, drawn)
+      }
+    }
+  }
+
+  // Whatever its size, the diagram is as true as a plain one.
+  claim if succeeds {
+    result.diagram.is_faithful(sets, options.min_width_on(canvas), options.tolerance)
+  }
+
   requests = request.ask(sets, size_of)
+  full = full_picture(sets, canvas, options)
   min_width = options.min_width_on(canvas)
-  (picture, captions) = caption.fit(sets, canvas, drawing.draw(sets, canvas), min_width, requests)
+  (picture, captions) = caption.fit(sets, canvas, full, min_width, requests)
   Captioned { diagram: diagram_of(sets, picture, min_width, options.tolerance), captions }
 }
 
-fn refuse_bad_settings(canvas: Canvas, options: Options) fails LayoutError {
+fn full_picture(sets: Sets, canvas: Canvas, options: Options) -> drawing.Picture fails LayoutError {
   if not canvas.is_usable() { fail LayoutError.bad_canvas }
   if not (options.tolerance >= 0.0) { fail LayoutError.bad_tolerance }
   if not (options.min_width_on(canvas) >= 0.0) { fail LayoutError.bad_min_width }
+
+  drawing.draw(sets, canvas)
 }
 
 fn diagram_of(sets: Sets, picture: drawing.Picture, min_width: F64, tolerance: F64) -> Diagram {
+  proved require picture.is_to_scale(sets)
+
+  claim identical(discs_of(result.circles), picture.discs)
+  claim identical(result.area_per_item, picture.area_per_item())
+  claim result.is_faithful(sets, min_width, tolerance)
+
   circles = List.filled_by(sets.names.size, i => {
     disc = picture.discs[i]
     Circle { name: sets.names[i], x: disc.center.x, y: disc.center.y, radius: disc.radius }
@@ -183,6 +240,27 @@ fn diagram_of(sets: Sets, picture: drawing.Picture, min_width: F64, tolerance: F
   drawn = report.measure(discs_of(circles), picture.area_per_item(), min_width)
   regions = report.compare(sets, drawn, tolerance)
   Diagram { circles, regions, area_per_item: picture.area_per_item() }
+}
+
+// This sums up what `lay_out` claims of its diagram.
+spec fn Diagram.is_faithful(self, sets: Sets, min_width: F64, tolerance: F64) -> Bool {
+  @circles.map(circle => circle.name) == sets.names
+    and (any scale: F64 {
+      identical(@area_per_item, scale * scale)
+        and every set, circle in @circles { is_radius_for(circle.radius, sets.size_of(set), scale) }
+    })
+    and (if is_ordinary(@area_per_item) {
+      every set, circle in @circles {
+        has_area_for(circle.radius, sets.size_of(set), @area_per_item)
+      }
+    })
+    and @regions.sum(region => region.wanted) == sets.total
+    and (every region in @regions { report.is_judged_fairly(region, tolerance) })
+    and report.is_report_of(
+      @regions,
+      sets,
+      report.measure(discs_of(@circles), @area_per_item, min_width),
+    )
 }
 
 fn discs_of(circles: [Circle]) -> List<Disc> {

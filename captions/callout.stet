@@ -207,7 +207,7 @@ fn Search.line_from(self, from: Point) -> Line? {
 
 // A line also keeps off the other regions' label points, where their own lines may have to end.
 fn Search.allows(self, box: Rect, line: Line) -> Bool {
-  @page.allows(@request.owner, Mark { box, line }) and @page.scene.labels.all((_, label) => {
+  @page.allows(@request, Mark { box, line }) and @page.scene.labels.all((_, label) => {
     (point, side) = (vec2(label.x, label.y), min(label.room, 2.0 * @gap))
     point == line.to or line.misses(Extent { width: side, height: side }.around(point))
   })

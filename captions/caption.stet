@@ -1,13 +1,14 @@
 // Decides where each caption goes, and how far the picture shrinks to make room.
 
-import ../counting/sets { Sets }
+import ../counting/sets { Members, Sets }
 import ../geometry/rect { Line, Rect }
 import ../layout/canvas { Canvas, Picture }
-import ../report
+import ../report { Drawn }
 import ./callout { find_callout }
 import ./inside { inside_boxes }
 import ./page { Mark, Page, Scene }
 import ./request { Request, Subject }
+import ./rules { are_right, is_subject_of, is_true_to, keeps_size, never_collide }
 
 pub type Reason =
   // The caption is the count of a region that's missing.
@@ -43,12 +44,23 @@ pub fn fit(
   min_width: F64,
   requests: [Request],
 ) -> (Picture, List<Caption>) {
+  claim if full.is_to_scale(sets) { result.0.is_to_scale(sets) }
+  claim if report.measure(result.0.discs, result.0.area_per_item(), min_width) returns drawn {
+    if every request in requests { is_subject_of(request.subject, request.owner, sets) } {
+      are_right(result.1, requests, canvas, result.0.discs, drawn)
+    }
+  }
+
   var best_picture = full
   var best = place(scene_of(sets, canvas, full, min_width), requests)
 
   // Shrinking can't bring a missing region into sight.
   most = requests.count(request => not is_hidden(best.scene, request))
   for share in smaller_shares {
+    invariant if full.is_to_scale(sets) { best_picture.is_to_scale(sets) }
+    invariant identical(best.scene, scene_of(sets, canvas, best_picture, min_width))
+    invariant best.is_true_to(requests)
+
     if best.marks.size >= most { break }
 
     picture = full.shrunk(sets, canvas, share)
@@ -68,17 +80,24 @@ fn scene_of(sets: Sets, canvas: Canvas, picture: Picture, min_width: F64) -> Sce
 }
 
 fn place(take scene: Scene, requests: [Request]) -> Page {
+  claim identical(result.scene, old scene) and result.is_true_to(requests)
+
   var page = Page.new(scene)
   for at, box in inside_boxes(page.scene, requests) {
-    page.add_if_allowed(at, requests[at].owner, Mark { box, line: none })
+    invariant identical(page.scene, old scene) and page.is_true_to(requests)
+
+    page.add_if_allowed(at, requests[at], Mark { box, line: none })
   }
 
   waiting = List
     .filled_by(requests.size, at => at)
     .filter(at => not page.marks.has(at) and not is_hidden(page.scene, requests[at]))
+  prove every at in waiting { 0 <= at < requests.size }
   for at in waiting.sorted_by(at => priority_of(requests[at].subject)) {
+    invariant identical(page.scene, old scene) and page.is_true_to(requests)
+
     if find_callout(page, requests[at]) is some(mark) {
-      page.add_if_allowed(at, requests[at].owner, mark)
+      page.add_if_allowed(at, requests[at], mark)
     }
   }
 
@@ -86,15 +105,33 @@ fn place(take scene: Scene, requests: [Request]) -> Page {
 }
 
 // The least gets room first. Sorting is stable, so ties stay in the requests' order.
-fn priority_of(subject: Subject) -> (Int, Int) {
+fn priority_of(subject: Subject) -> (Int, i128) {
   match subject {
     :name(_) => (0, 0)
-    :count(_, count) => (1, -count)
+    :count(_, count) => (1, -i128(count))
   }
 }
 
 // Returns a caption for each request, in the same order.
 fn captions_on(page: Page, requests: [Request]) -> List<Caption> {
+  claim never_collide(result, page.scene.canvas)
+  claim result.size == requests.size
+    and every i, caption in result { caption.subject == requests[i].subject }
+
+  claim if page.is_true_to(requests) {
+    every i, caption in result { keeps_size(caption.placement, requests[i].size) }
+  }
+
+  claim every drawn: Map<Members, Drawn> {
+    if page.is_true_to(requests) {
+      every i, caption in result {
+        if page.scene.has_label_from(drawn, requests[i].owner) {
+          is_true_to(caption.placement, requests[i].owner, page.scene.discs, drawn)
+        }
+      }
+    }
+  }
+
   List.filled_by(requests.size, at => Caption {
     subject: requests[at].subject,
     placement: match page.marks.get(at) {

@@ -8,6 +8,8 @@ import ./request { Request }
 
 // Returns each box under the position of its request.
 pub fn inside_boxes(scene: Scene, requests: [Request]) -> Map<Int, Rect> {
+  claim every at, _ in result { 0 <= at < requests.size }
+
   var boxes = Map<Int, Rect>()
   for at, request in requests {
     if request.owner is :region(members)

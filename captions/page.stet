@@ -3,11 +3,11 @@
 
 import vectors { vec2 }
 import ../counting/sets { Members, Sets }
-import ../geometry/disc { Disc, Point }
+import ../geometry/disc { Disc, is_on_rim }
 import ../geometry/rect { Line, Rect, is_inside, is_outside }
 import ../layout/canvas { Canvas }
 import ../report { Drawn, Label }
-import ./request { Owner }
+import ./request { Owner, Request }
 
 // A picture without its captions. It has the label of each region that has items and can be seen.
 pub data Scene { canvas: Canvas, discs: List<Disc>, labels: Map<Members, Label> }
@@ -18,15 +18,33 @@ pub fn Scene.new(
   take discs: List<Disc>,
   drawn: Map<Members, Drawn>,
 ) -> Scene {
+  claim identical(result.canvas, canvas) and identical(result.discs, old discs)
+  claim every members, _ in sets.counts {
+    identical(result.labels.get(members), drawn.get(members)?.label)
+  }
+
   var labels = Map<Members, Label>()
   for members, shown in drawn {
+    invariant every other: Members {
+      is_done = sets.counts.has(other) and not _rest.has(other)
+      identical(labels.get(other), if is_done { drawn.get(other)?.label } else { none })
+    }
+
     if sets.counts.has(members) and shown.label is some(label) { labels[members] = label }
   }
 
   Scene { canvas, discs, labels }
 }
 
+pub spec fn Scene.has_label_from(self, drawn: Map<Members, Drawn>, owner: Owner) -> Bool {
+  if owner is :region(members) { identical(@labels.get(members), drawn.get(members)?.label) }
+}
+
 pub fn Scene.is_in_region(self, box: Rect, members: Members) -> Bool {
+  claim result == every set, disc in @discs {
+    if members.has(set) { is_inside(box, disc) } else { is_outside(box, disc) }
+  }
+
   for set, disc in @discs {
     is_right = if members.has(set) { is_inside(box, disc) } else { is_outside(box, disc) }
     if not is_right { return false }
@@ -50,24 +68,18 @@ pub fn Scene.target_of(self, owner: Owner) -> Disc? {
 // A caption that's placed. It's a callout if it has a line.
 pub data Mark { box: Rect, line: Line? }
 
-fn Scene.is_true_to(self, owner: Owner, mark: Mark) -> Bool {
-  line = mark.line else return @is_in_region(mark.box, owner.home())
-  target = @target_of(owner) else return false
+pub fn Scene.is_true_to(self, request: Request, mark: Mark) -> Bool {
+  if mark.box.width != request.size.width or mark.box.height != request.size.height { return false }
+  line = mark.line else return @is_in_region(mark.box, request.owner.home())
+  target = @target_of(request.owner) else return false
   mark.box.has_on_edge(line.from)
     and is_on_rim(line.to, target)
     and @discs.all(disc => is_outside(mark.box, disc))
 }
 
-// Floats seldom have a point that's exactly on a rim, so this allows for rounding.
-fn is_on_rim(point: Point, disc: Disc) -> Bool {
-  if disc.radius == 0.0 { return point == disc.center }
-  rounding = 1e-14 * (disc.center.x.abs() + disc.center.y.abs() + disc.radius)
-  ((point - disc.center).length() - disc.radius).abs() <= rounding
-}
+pub fn Mark.line_misses(self, box: Rect) -> Bool { @line?.misses(box) else true }
 
-fn Mark.line_misses(self, box: Rect) -> Bool { @line?.misses(box) else true }
-
-fn Mark.is_clear_of(self, other: Mark) -> Bool {
+pub fn Mark.is_clear_of(self, other: Mark) -> Bool {
   @box.misses(other.box)
     and @line_misses(other.box)
     and other.line_misses(@box)
@@ -76,16 +88,26 @@ fn Mark.is_clear_of(self, other: Mark) -> Bool {
 
 // Each mark is under the position of its request.
 pub type Page { pub readonly scene: Scene, pub readonly marks: Map<Int, Mark> }
+  claim every _, mark in @marks { @scene.canvas.holds(mark.box) and mark.line_misses(mark.box) }
+  claim every i, mark in @marks {
+    every j, other in @marks { i == j or mark.is_clear_of(other) }
+  }
 
 pub fn Page.new(take scene: Scene) -> Page { Page { scene, marks: Map() } }
 
-pub fn Page.allows(self, owner: Owner, mark: Mark) -> Bool {
+pub spec fn Page.is_true_to(self, requests: [Request]) -> Bool {
+  every at, mark in @marks {
+    0 <= at < requests.size and @scene.is_true_to(requests[at], mark)
+  }
+}
+
+pub fn Page.allows(self, request: Request, mark: Mark) -> Bool {
   @scene.canvas.holds(mark.box)
     and mark.line_misses(mark.box)
     and @marks.all((_, other) => mark.is_clear_of(other))
-    and @scene.is_true_to(owner, mark)
+    and @scene.is_true_to(request, mark)
 }
 
-pub fn Page.add_if_allowed(edit self, at: Int, owner: Owner, mark: Mark) {
-  if @allows(owner, mark) { @marks[at] = mark }
+pub fn Page.add_if_allowed(edit self, at: Int, request: Request, mark: Mark) {
+  if @allows(request, mark) { @marks[at] = mark }
 }

@@ -59,7 +59,22 @@ pub spec fn Sets.size_of(self, set: Int) -> Int { items_in(@counts, set) }
 
 // Works out `size_of`, which only claims can call.
 pub fn Sets.count_items(self, set: Int) -> Int {
-  @counts.entry_list().sum(region => if region.key.has(set) { region.value } else { 0 })
+  claim result == @size_of(set) and result >= 0
+
+  regions = @counts.entry_list()
+  prove every region in regions { region.value > 0 }
+  prove regions.sum(region => region.value) == @total
+  prove 0 <= items_in(@counts, set) <= @total
+  var count = 0
+  for at, region in regions {
+    invariant count == regions[..at].sum(each => if each.key.has(set) { each.value } else { 0 })
+    invariant 0 <= count <= regions[..at].sum(each => each.value)
+
+    prove regions[..at + 1].sum(each => each.value) <= @total
+    if region.key.has(set) { count += region.value }
+  }
+
+  count
 }
 
 spec fn items_in(regions: Map<Members, Int>, set: Int) -> Int {

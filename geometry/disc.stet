@@ -21,6 +21,13 @@ pub fn radius_for(area: F64) -> F64 { (area / pi).sqrt() }
 
 pub fn Disc.distance_to(self, other: Disc) -> F64 { (other.center - @center).length() }
 
+// Floats seldom have a point that's exactly on a rim, so this allows for rounding.
+pub fn is_on_rim(point: Point, disc: Disc) -> Bool {
+  if disc.radius == 0.0 { return point == disc.center }
+  rounding = 1e-14 * (disc.center.x.abs() + disc.center.y.abs() + disc.radius)
+  ((point - disc.center).length() - disc.radius).abs() <= rounding
+}
+
 pub fn rim_of(radius: F64, other_radius: F64, distance: F64) -> Rim {
   sum = radius + other_radius
   difference = radius - other_radius

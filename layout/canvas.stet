@@ -48,6 +48,11 @@ pub data Picture { discs: List<Disc>, scale: F64 }
 
 pub fn Picture.area_per_item(self) -> F64 { @scale * @scale }
 
+pub spec fn Picture.is_to_scale(self, sets: Sets) -> Bool {
+  @discs.size == sets.names.size
+    and every set, disc in @discs { is_radius_for(disc.radius, sets.size_of(set), @scale) }
+}
+
 // An empty set gets a disc with no radius, in the middle of the canvas.
 pub fn draw(sets: Sets, canvas: Canvas) -> Picture {
   require canvas.is_usable()
@@ -88,11 +93,14 @@ pub fn draw(sets: Sets, canvas: Canvas) -> Picture {
 
 // Returns the picture at a share of its size, about the middle of the canvas.
 pub fn Picture.shrunk(self, sets: Sets, canvas: Canvas, share: F64) -> Picture {
+  claim if @discs.size == sets.names.size { result.is_to_scale(sets) }
+
   (middle, scale) = (canvas.middle(), @scale * share)
-  discs = List.filled_by(@discs.size, set => Disc {
-    center: middle + (@discs[set].center - middle) * share,
+  discs = List.filled_by(@discs.size, set => {
     // Multiplying the old radius would round twice, and it wouldn't quite match the scale.
-    radius: radius_for(F64(sets.count_items(set))) * scale,
+    size = sets.count_items(set)
+    radius = if size == 0 { 0.0 } else { radius_for(F64(size)) * scale }
+    Disc { center: middle + (@discs[set].center - middle) * share, radius }
   })
 
   Picture { discs, scale }

@@ -26,11 +26,15 @@ expect_no "NOT PROVED|NOT READY|could panic|of .panic." stet add "$package" char
 cat > user.stet <<'STET'
 pub module
 
-import charts/venn { Canvas, Diagram, LayoutError, Sets, SetsError }
+import charts/venn { BadCaptionSize, Canvas, Captioned, Diagram, Extent, LayoutError, Sets, SetsError }
 
 pub fn draw(audiences: [(Text, List<Text>)], canvas: Canvas) -> Diagram
     fails SetsError | LayoutError {
   venn.lay_out(Sets.from_items(audiences), canvas)
+}
+
+pub fn caption(sets: Sets, canvas: Canvas) -> Captioned fails LayoutError | BadCaptionSize {
+  venn.lay_out_with_captions(sets, canvas, _ => Extent { width: 50.0, height: 16.0 })
 }
 STET
 
