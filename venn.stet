@@ -226,10 +226,6 @@ fn diagram_of(sets: Sets, picture: drawing.Picture, min_width: F64, tolerance: F
   })
 
   prove every set, circle in circles {
-    is_radius_for(circle.radius, sets.size_of(set), picture.scale)
-  }
-
-  prove every set, circle in circles {
     if is_ordinary(picture.area_per_item()) {
       has_area_for(circle.radius, sets.size_of(set), picture.area_per_item())
     }

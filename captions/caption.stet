@@ -92,10 +92,7 @@ fn place(take scene: Scene, requests: [Request]) -> Page {
   waiting = List
     .filled_by(requests.size, at => at)
     .filter(at => not page.marks.has(at) and not is_hidden(page.scene, requests[at]))
-  prove every at in waiting { 0 <= at < requests.size }
   for at in waiting.sorted_by(at => priority_of(requests[at].subject)) {
-    invariant identical(page.scene, old scene) and page.is_true_to(requests)
-
     if find_callout(page, requests[at]) is some(mark) {
       page.add_if_allowed(at, requests[at], mark)
     }

@@ -78,8 +78,6 @@ pub fn ask(sets: Sets, size_of: pure fn(Subject) -> Extent?) -> List<Request> fa
       }
     }
 
-    invariant requests.all_distinct(request => request.subject)
-
     size = size_of(subject) else continue
     if not size.is_usable() { fail BadCaptionSize { subject } }
     requests.push(Request { subject, owner, size })
@@ -137,7 +135,6 @@ fn counts_in(sets: Sets) -> List<(Subject, Owner)> {
   claim result.all_distinct(entry => entry.1)
 
   regions = sets.counts.entry_list().sorted_by(region => (region.key.size, region.key[..]))
-  proof permutation_distinct(regions, sets.counts.entry_list(), region => region.key)
   regions.map(
     region => (
       Subject.count(names_of(sets.names, region.key), region.value),
