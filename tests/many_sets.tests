@@ -1,7 +1,8 @@
 // Tries far more sets than a report would usually show.
 
 import random
-import venn { Canvas, Sets }
+import venn { Canvas, Extent, Sets }
+import ./caption_rules { expect_caption_rules, subjects_of }
 
 const screen = Canvas { width: 800.0, height: 600.0 }
 
@@ -29,4 +30,16 @@ test "when twelve sets overlap every way, all that circles can't show is reporte
 
   // n circles cut at most n(n - 1) + 1 regions out of the plane.
   expect regions.count(region => region.fault != :missing) <= 12 * 11 + 1
+}
+
+test "captions keep their rules among many sets, with room to spare or far too little" {
+  (sets, width, is_crowded) = each((runs(300, 10), 8.0, false), (runs(20, 8), 300.0, true))
+  size = Extent { width, height: width / 4.0 }
+  result = venn.lay_out_with_captions(sets, screen, _ => size)
+  expect_caption_rules(
+    result,
+    Map.of(subjects_of(result.diagram), subject => (copy subject, size)),
+    screen,
+  )
+  expect result.captions.any(caption => caption.placement is :left_out(_)) == is_crowded
 }
