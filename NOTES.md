@@ -38,7 +38,9 @@
 - A count is inside, centered on its region's label point, if its box lies wholly in the region there.
 - If a set has items that are in no other set, its name is stacked directly above that region's count, provided that the rectangle around both fits in the same way. If the count was skipped, the name alone has to fit. If the pair doesn't fit, the count is tried alone, and the name is called out.
 - Any other caption is a callout: a box outside every circle, and a straight line from its edge to the region's label point or the set's rim. Lines may cross circles, and should be short.
+- A callout's box stands a quarter of its shorter side from circles and other callouts, unless that would make its line longer by twice that side. A name's line may be up to that side longer, to end away from other rims. Lines never touch each other, or another region's label point.
 - Names get room for callouts first, in the sets' order, and then counts, largest first, with ties in the regions' order.
 - A count whose region is missing is left out with "can't be seen". Any other caption that isn't placed has "no room".
+- A caption that's placed isn't moved to make room for a later one, so "no room" means that none was found in what was left.
 - With up to four sets of an ordinary audience on 800 by 500, names of 100 by 16 and counts of 50 by 16, at most one diagram in twenty has a "no room".
 - The picture may shrink about the canvas's center, keeping its arrangement, in steps of 5% down to 70%. The size that places the most captions wins, and the largest of those that tie. The area per item, label points and faults describe the circles that are returned.

@@ -24,7 +24,7 @@ coffee only: wanted 155, drawn 155.0
 tea & coffee only: wanted 45, drawn 45.0
 ```
 
-demo/ draws five audiences as SVG, with labels, and logs what the picture gets wrong. Build it with `stet build demo/main.stet -o tmp/demo`, and run `tmp/demo > tmp/audiences.svg`.
+demo/ draws five audiences as SVG, with captions, lists any that were left out, and logs what the picture gets wrong. Build it with `stet build demo/main.stet -o tmp/demo`, and run `tmp/demo > tmp/audiences.svg`.
 
 ## Calls
 | Call | What it does |
@@ -32,6 +32,7 @@ demo/ draws five audiences as SVG, with labels, and logs what the picture gets w
 | `Sets.from_items([("tea", ["ann", "bo"]), ("coffee", ["bo"])])` | Takes the sets themselves. An item can be anything that can be a Map's key. |
 | `Sets.from_counts(counts)` | Takes each set's size and each overlap's, as above. It fails with a `SetsError` if they contradict one another. |
 | `venn.lay_out(sets, canvas)` | Returns a `Diagram`, with `circles`, `regions` and `area_per_item`. The origin is at the top left. It fails with a `LayoutError` if the canvas or an option is bad. |
+| `venn.lay_out_with_captions(sets, canvas, size_of)` | Returns a `Captioned`, with the `diagram` and its `captions`. It also fails with a `BadCaptionSize` if a width or height isn't finite and above 0. |
 | `diagram.wrong_regions()` | Returns the regions that have a fault. |
 
 A count includes the items that are in other sets too. **An overlap that you don't list is empty,** so if some items are in three sets, list that overlap as well as its three pairs.
@@ -51,6 +52,52 @@ A `drawn` size is worked out in floats, and can be off by about 1e-15 of the lar
 
 It's meant for a few sets, but has no limit, so set your own if the sets come from outside. Five that overlap every way are laid out in about 2 ms, twelve in 0.1 s and twenty in 1 s. A tangle of 160 takes 10 s, even with few items. Counting two million items takes 0.3 s. The time to read counts grows with their square: 4,000 take 0.07 s, and 32,000 take 4 s.
 
+## Captions
+You can ask for the name of each set that has items, and the count of each region that has items. Your function gets each of those subjects, and returns its size in the canvas's units, or `none` to skip it. It can't use ports. Any `Options` go after it.
+
+```stet
+import charts/venn { Canvas, Extent, Sets }
+
+fn main() {
+  sets = Sets.from_counts([(["all"], 1000), (["staff"], 10), (["all", "staff"], 10)])
+  canvas = Canvas { width: 600.0, height: 400.0, padding: 10.0 }
+  captioned = venn.lay_out_with_captions(sets, canvas, subject => match subject {
+    :name(name) => Extent { width: 9.0 * F64(name.char_count()), height: 16.0 }
+    :count(_sets, _items) => Extent { width: 50.0, height: 16.0 }
+  })
+
+  for caption in captioned.captions {
+    place = match caption.placement {
+      :inside(box) => "inside, at {box.left.round()}, {box.top.round()}"
+      :callout(_box, line) => "called out to {line.to.x.round()}, {line.to.y.round()}"
+      :left_out(reason) => "{reason}"
+    }
+
+    Console.print("{caption.subject}: {place}")
+  }
+}
+```
+```text
+the name of all: inside, at 266, 184
+the name of staff: called out to 487, 200
+the count of all only: inside, at 255, 200
+the count of all & staff only: called out to 468, 200
+```
+
+The names come back first, in the sets' order, and then the counts, in the regions' order.
+
+| Placement | What it is |
+|-|-|
+| `:inside(box)` | The box is wholly in its region, centered on the label point. A name is in the region that has only its set's items, stacked above that count. If the pair doesn't fit, the count is tried alone and the name is called out. |
+| `:callout(box, line)` | The box is outside every circle. The line runs `from` its edge `to` the region's label point, or to the set's rim. Names get room first, and then counts, largest first. |
+| `:left_out(reason)` | The reason is `:cant_be_seen` for the count of a missing region, and otherwise `:no_room`. They print as "can't be seen" and "no room". |
+
+**Draw the circles of `captioned.diagram`,** and not those from `lay_out`. The picture shrinks about the canvas's center, in steps of 5% down to 70%, if that places more captions.
+
+On 800 by 500 with padding 10, names of 100 by 16 and counts of 50 by 16, **5 of 1,000 four-set audiences had a "no room" (0.5%),** and none of 1,000 each with one, two or three sets. In those audiences each set reaches 3% to 50% of the people, and the sets overlap more than by chance, as tests/audiences.tests makes them. Of the four-set ones, 40% have a region with under 8 units of room, and 7% shrank. With each of the fifteen regions given 1 to 10,000 items, evenly by order of magnitude, 2.8% had a "no room".
+
+Four sets with captions take about 3 ms. It's the captions with no room that are slow, since every place is tried at every size. With boxes of 50 by 16, twelve tangled sets take 2 s, a chain of 60 takes 5 s, and 300 unrelated sets take 16 s.
+
 ## What's proved
 The proofs take Stet's own libraries on trust, and `from_items` is checked for items that are Ints.
 - **No call panics,** though one can run out of memory. That every call ends is only tested. Stet can't yet carry this proof into your code, so a caller of `lay_out` can say `must only panic explicitly`, but not `must not panic`.
@@ -60,6 +107,10 @@ The proofs take Stet's own libraries on trust, and `from_items` is checked for i
 - **Each region is listed once** if it has items or is measured to have any area, and no other is. It has its own exact count, and the size and label that were measured for it on the returned circles. Finding the circles' regions and working out their areas are only tested.
 - **Faults follow the table above,** with the defaults given there, and `wrong_regions` returns just the regions that have one. The proof takes a region to be too thin if it got no label. That such a region really is too thin is only tested.
 - **A label is inside its region and no other.** Its `room` is the distance to the nearest rim, as floats work it out, and is at least half of `min_width`. A region gets a label whenever the search finds such a point. That the search finds one where there is one is only tested.
+- **Every caption that you ask for comes back exactly once,** and no other does. A placed one has the size that you gave. One that's left out says "can't be seen" just if it's the count of a region that got no label. Only a bad canvas, option or size is refused.
+- **Placed boxes stay on the canvas and out of its padding, and no two overlap,** with their edges as floats add them up.
+- **The other rules for placed captions are checked on every call,** and it's proved that none is returned unless it passes, against the returned circles. No line passes through a box or meets another line. An inside box is wholly in its own region. A callout's box is outside every circle, and its line runs from the box's edge to its own label point, or to its own rim but for rounding. The geometry of those checks is only tested, and so is that any caption gets placed at all.
+- **A diagram with captions keeps the rules above** for circles, regions, faults and labels, whether or not it shrank.
 
 ## What's only tested
 Whole diagrams are generated with up to nine sets, from items and from counts, with varied canvases and options. They're checked against a slow way of measuring that shares no code with the package.
@@ -67,6 +118,10 @@ Whole diagrams are generated with up to nine sets, from items and from counts, w
 - Each visible region has a label point, with at least 98% of the room of any point on a grid.
 - A set that has items gets a radius above 0, and areas are proportional to 12 digits on the largest and smallest canvases too.
 - A canvas is accepted up to the limits in NOTES.md, and refused beyond them.
-- The picture fills the canvas and stays inside the padding, and unrelated clusters never touch.
+- The picture fills the canvas unless it shrank for captions, and stays inside the padding, and unrelated clusters never touch.
 - Two sets of any sizes are drawn to scale, but for rounding. So are chains of very different sizes, a small set across the rims of two large ones, and samples of up to six of similar sizes that circles can show. The search is local, so it may miss a better arrangement.
+- Captions are generated for up to six sets, with varied sizes, and checked with separate geometry. They never collide or point at the wrong thing, a caption is inside just when the rules say so, and the same input gives the same captions. The checks for boxes and lines are also compared with exact answers on a grid.
+- Captions come back in order, and get room in order. The picture shrinks about its center to the largest size that places the most, and asking for none gives the plain diagram.
+- At most one ordinary audience in twenty has a "no room", in 200 of each number of sets up to four.
+- A lone callout's line is about as short as from any place on a grid, and it's left out only if no such place is free. The search tries rows that are at most a 64th of the canvas apart, and never moves a caption that it has placed, so "no room" means that it found none.
 - The package can be added to a new project with no warning of panics, and leaves that project nothing to prove.
