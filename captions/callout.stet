@@ -1,7 +1,6 @@
 // Finds the place for a callout whose line is shortest. It tries rows across the canvas, nearest
 // first. In each it works out just where the box is clear, so it finds room that's a tight fit.
 
-import arrays
 import vectors { vec2 }
 import ../geometry/disc { Disc, Point }
 import ../geometry/rect { Extent, Line, Rect }
@@ -161,12 +160,17 @@ fn Search.taken_spans(self, top: F64) -> List<Span> {
 fn part_between(line: Line, band: Span) -> Span? {
   Line { from, to } = line
   if max(from.y, to.y) <= band.low or band.high <= min(from.y, to.y) { return none }
-  [a, b] = arrays.map([from, to], end => {
-    if band.has(end.y) { return end.x }
-    from.x + (to.x - from.x) * ((band.nearest_to(end.y) - from.y) / (to.y - from.y))
-  })
+  if from.y == to.y {
+    return Span { low: min(from.x, to.x), high: max(from.x, to.x) }
+  }
 
+  (a, b) = (x_at(line, band.nearest_to(from.y)), x_at(line, band.nearest_to(to.y)))
   Span { low: min(a, b), high: max(a, b) }
+}
+
+fn x_at(line: Line, y: F64) -> F64 {
+  Line { from, to } = line
+  from.x + (to.x - from.x) * ((y - from.y) / (to.y - from.y))
 }
 
 // A line costs its length. A name's costs up to four gaps more if it ends near another rim, where a
