@@ -1,8 +1,8 @@
 # Notes
 
 ## Open questions
-- **What's an ordinary audience?** The limit of one "no room" in twenty diagrams is for those, and the ticket doesn't define them. README.md says which audiences were measured.
-- **May shrinking hide a region?** `min_width` doesn't shrink with the picture, so a thin region can go missing at a smaller size. Here the size that places the most captions wins even then, as the ticket says, and the region is reported. The alternative is to rule such a size out.
+- **What if the picture doesn't fit at the chosen scale?** The ticket doesn't say. Letting it spill would break rule 7, and drawing it smaller would break rule 12, so here it's refused.
+- **What if the scale is too small for floats?** The ticket only refuses 0 and below. Here a scale is also refused if rounding would make unrelated clusters touch (rule 7), or if it's under 2.2e-308, where areas lose their digits (rule 5).
 
 ## Rules that must always hold
 1. Each region's count is exact, and the counts add up to the number of distinct items.
@@ -16,6 +16,8 @@
 9. Every caption that's asked for comes back exactly once, placed or left out with its reason.
 10. Placed captions never collide: boxes stay on the canvas and out of its padding, no two overlap, no line passes through a box, and no two lines cross. Touching is allowed.
 11. A caption never points at the wrong thing: an inside box is wholly in its own region, and a line ends in its own region or on its own rim.
+12. In diagrams that are drawn at the same scale, sets of the same size get circles of the same size, but for rounding.
+13. At a chosen scale, asking for captions never moves or resizes a circle.
 
 ## Other rules
 - An overlap that isn't listed is empty.
@@ -29,8 +31,14 @@
 - A set that's named in an overlap needs a count of its own, and the number of distinct items has to fit in an Int.
 - A region counts as drawn if its area works out above 0 in floats, so one whose area is lost in rounding doesn't. An empty one may be reported as "drawn 0.0 (drawn though empty)".
 - A region that's drawn in several pieces gets one label, in the roomiest.
-- The picture is centered, and as large as fits, unless it shrinks for captions. Clusters lie level in rows, tallest first, unless standing them in columns makes it a tenth larger.
+- The picture is centered, and as large as fits, unless it shrinks for captions or its scale is chosen. Clusters lie level in rows, tallest first, unless standing them in columns makes it a tenth larger.
 - A canvas's sides run from 1e-100 to 1e100, and each way the padding has to leave at least 1e-100 and a millionth of the longer side. Beyond that, floats can't place the circles.
+
+## Rules for a chosen scale
+- A caller can choose the area per item, in the canvas's units squared. One that isn't finite and above 0 is refused, with a message that names the option.
+- The picture has the arrangement that it has without the option, resized about the canvas's center. Label points and faults describe the circles that are returned, and `min_width` doesn't change with the scale.
+- The diagram reports the chosen area per item, but for rounding. With no items it reports 0, and no scale is too large or too small.
+- The picture doesn't shrink for captions. They're placed by the same rules, and any that don't fit have "no room".
 
 ## Rules for captions
 - A caller can ask for the name of each set that has items, and the count of each region that has items, and may skip any. A width or height that isn't finite and above 0 is refused. Boxes are level, and never resized.
@@ -42,5 +50,6 @@
 - Names get room for callouts first, in the sets' order, and then counts, largest first, with ties in the regions' order.
 - A count whose region is missing is left out with "can't be seen". Any other caption that isn't placed has "no room".
 - A caption that's placed isn't moved to make room for a later one, so "no room" means that none was found in what was left.
-- With up to four sets of an ordinary audience on 800 by 500, names of 100 by 16 and counts of 50 by 16, at most one diagram in twenty has a "no room".
+- With up to four sets of an ordinary audience on 800 by 500, names of 100 by 16 and counts of 50 by 16, at most one diagram in twenty has a "no room", unless its scale is chosen. An ordinary audience is one of the kind that README.md measures.
 - The picture may shrink about the canvas's center, keeping its arrangement, in steps of 5% down to 70%. The size that places the most captions wins, and the largest of those that tie. The area per item, label points and faults describe the circles that are returned.
+- Shrinking for captions may make a thin region go missing. It's reported.
