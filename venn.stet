@@ -41,9 +41,14 @@ pub data Options {
   // A region can't be seen unless it's this wide somewhere, in the canvas's units. The default is a
   // thousandth of the canvas's shorter side.
   min_width: F64? = none,
+  // The area that stands for one item, in the canvas's units squared. Give diagrams the same one to
+  // compare them. By default the picture is as large as fits.
+  area_per_item: F64? = none,
 }
 
-claim Options {}.tolerance == 0.05 and Options {}.min_width is none
+claim Options {}.tolerance == 0.05
+  and Options {}.min_width is none
+  and Options {}.area_per_item is none
 
 fn Options.min_width_on(self, canvas: Canvas) -> F64 {
   @min_width else (min(canvas.width, canvas.height) / 1000.0)
@@ -60,7 +65,7 @@ pub data Diagram {
   area_per_item: F64,
 }
 
-pub type LayoutError = bad_canvas | bad_tolerance | bad_min_width
+pub type LayoutError = bad_canvas | bad_tolerance | bad_min_width | bad_area_per_item
 
 pub LayoutError is Shown {
   fn text(self) -> Text {
@@ -68,6 +73,7 @@ pub LayoutError is Shown {
       :bad_canvas => "the canvas needs sides from 1e-100 to 1e100, and padding of 0 or more that leaves a millionth of its longer side each way"
       :bad_tolerance => "the tolerance has to be 0 or more"
       :bad_min_width => "min_width has to be 0 or more"
+      :bad_area_per_item => "area_per_item has to be finite and above 0"
     }
   }
 }
@@ -78,7 +84,10 @@ pub fn lay_out(sets: Sets, canvas: Canvas, options: Options = Options {}) -> Dia
     fails LayoutError {
   // Any sets can be laid out, however badly circles suit them.
   claim succeeds
-    == (canvas.is_usable() and options.tolerance >= 0.0 and (options.min_width else 0.0) >= 0.0)
+    == (canvas.is_usable()
+      and options.tolerance >= 0.0
+      and (options.min_width else 0.0) >= 0.0
+      and (if options.area_per_item is some(area) { area.is_finite() and area > 0.0 }))
 
   claim if succeeds { result.circles.map(circle => circle.name) == sets.names }
 
@@ -146,8 +155,8 @@ pub data Captioned {
 
 // Lays out a diagram, and places names and counts on it. `size_of` is asked about the name of each
 // set and the count of each region that has items. It returns the caption's size in the canvas's
-// units, or none to skip it. The picture shrinks, to 70% at the least, if that places more
-// captions.
+// units, or none to skip it. Unless you choose its `area_per_item`, the picture shrinks, to 70% at
+// the least, if that places more captions.
 pub fn lay_out_with_captions(
   sets: Sets,
   canvas: Canvas,
@@ -158,6 +167,7 @@ pub fn lay_out_with_captions(
     == (canvas.is_usable()
       and options.tolerance >= 0.0
       and (options.min_width else 0.0) >= 0.0
+      and (if options.area_per_item is some(area) { area.is_finite() and area > 0.0 })
       and every subject: Subject {
         if can_be_asked_for(subject, sets) and size_of(subject) is some(size) {
           size.width.is_finite()
@@ -201,16 +211,21 @@ pub fn lay_out_with_captions(
   requests = request.ask(sets, size_of)
   full = full_picture(sets, canvas, options)
   min_width = options.min_width_on(canvas)
-  (picture, captions) = caption.fit(sets, canvas, full, min_width, requests)
+  may_shrink = options.area_per_item is none
+  (picture, captions) = caption.fit(sets, canvas, full, min_width, requests, may_shrink)
   Captioned { diagram: diagram_of(sets, picture, min_width, options.tolerance), captions }
 }
 
+// Returns the picture before any shrinking for captions.
 fn full_picture(sets: Sets, canvas: Canvas, options: Options) -> drawing.Picture fails LayoutError {
   if not canvas.is_usable() { fail LayoutError.bad_canvas }
   if not (options.tolerance >= 0.0) { fail LayoutError.bad_tolerance }
   if not (options.min_width_on(canvas) >= 0.0) { fail LayoutError.bad_min_width }
 
-  drawing.draw(sets, canvas)
+  area = options.area_per_item else return drawing.draw(sets, canvas)
+  if not (0.0 < area < F64.infinity()) { fail LayoutError.bad_area_per_item }
+
+  drawing.draw(sets, canvas).at_scale(sets, canvas, area.sqrt())
 }
 
 fn diagram_of(sets: Sets, picture: drawing.Picture, min_width: F64, tolerance: F64) -> Diagram {

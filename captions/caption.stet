@@ -43,6 +43,7 @@ pub fn fit(
   full: Picture,
   min_width: F64,
   requests: [Request],
+  may_shrink: Bool,
 ) -> (Picture, List<Caption>) {
   claim if full.is_to_scale(sets) { result.0.is_to_scale(sets) }
   claim if report.measure(result.0.discs, result.0.area_per_item(), min_width) returns drawn {
@@ -53,6 +54,7 @@ pub fn fit(
 
   var best_picture = full
   var best = place(scene_of(sets, canvas, full, min_width), requests)
+  if not may_shrink { return (best_picture, captions_on(best, requests)) }
 
   // Shrinking can't bring a missing region into sight.
   most = requests.count(request => not is_hidden(best.scene, request))

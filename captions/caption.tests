@@ -18,6 +18,6 @@ test "the size that places the most captions wins, and the largest of those that
     panic("one has the most")
   }
 
-  expect fit(sets, canvas, full, min_width, requests)
+  expect fit(sets, canvas, full, min_width, requests, may_shrink: true)
     == (pictures[best], captions_on(pages[best], requests))
 }

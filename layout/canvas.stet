@@ -95,7 +95,18 @@ pub fn draw(sets: Sets, canvas: Canvas) -> Picture {
 pub fn Picture.shrunk(self, sets: Sets, canvas: Canvas, share: F64) -> Picture {
   claim if @discs.size == sets.names.size { result.is_to_scale(sets) }
 
-  (middle, scale) = (canvas.middle(), @scale * share)
+  @resized(sets, canvas, @scale * share, share)
+}
+
+// Returns the picture at another scale, about the middle of the canvas. One with no items has no
+// scale, and stays as it is.
+pub fn Picture.at_scale(self, sets: Sets, canvas: Canvas, scale: F64) -> Picture {
+  if sets.total == 0 { self } else { @resized(sets, canvas, scale, scale / @scale) }
+}
+
+// The share is the new scale over the old. It takes both, so that the one that was chosen is exact.
+fn Picture.resized(self, sets: Sets, canvas: Canvas, scale: F64, share: F64) -> Picture {
+  middle = canvas.middle()
   discs = List.filled_by(@discs.size, set => {
     // Multiplying the old radius would round twice, and it wouldn't quite match the scale.
     size = sets.count_items(set)

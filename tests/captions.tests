@@ -4,11 +4,11 @@ import random
 import vectors { vec2 }
 import venn { BadCaptionSize, Canvas, Captioned, Extent, Line, Options, Rect, Sets, Subject }
 
-const square = Canvas { width: 400.0, height: 400.0 }
-const screen = Canvas { width: 600.0, height: 400.0, padding: 10.0 }
-const page = Canvas { width: 800.0, height: 500.0, padding: 10.0 }
+pub const square = Canvas { width: 400.0, height: 400.0 }
+pub const screen = Canvas { width: 600.0, height: 400.0, padding: 10.0 }
+pub const page = Canvas { width: 800.0, height: 500.0, padding: 10.0 }
 
-fn sized(width: F64, height: F64 = 16.0) -> Extent { Extent { width, height } }
+pub fn sized(width: F64, height: F64 = 16.0) -> Extent { Extent { width, height } }
 
 fn captioned(sets: Sets, canvas: Canvas, name: Extent?, count: Extent?) -> Captioned {
   venn.lay_out_with_captions(sets, canvas, subject => if subject is :name(_) {
@@ -18,7 +18,7 @@ fn captioned(sets: Sets, canvas: Canvas, name: Extent?, count: Extent?) -> Capti
   })
 }
 
-fn summary(result: Captioned) -> List<Text> {
+pub fn summary(result: Captioned) -> List<Text> {
   result.captions.map(caption => {
     words = match caption.subject {
       :name(name) => "{name}"
@@ -34,7 +34,7 @@ fn summary(result: Captioned) -> List<Text> {
 }
 
 // Whether a caption is inside, and centered this far below the first region's label point.
-fn is_below_label(result: Captioned, caption: Int, offset: F64) -> Bool {
+pub fn is_below_label(result: Captioned, caption: Int, offset: F64) -> Bool {
   label = result.diagram.regions[0].label else return false
   result.captions[caption].placement is :inside(box)
     and (box.center() - vec2(label.x, label.y + offset)).length() < 1e-9
@@ -45,12 +45,12 @@ fn line_of(result: Captioned, caption: Int) -> Line {
   line
 }
 
-fn ends_on_rim(result: Captioned, caption: Int, set: Int) -> Bool {
+pub fn ends_on_rim(result: Captioned, caption: Int, set: Int) -> Bool {
   circle = result.diagram.circles[set]
   (line_of(result, caption).to - vec2(circle.x, circle.y)).length().is_near(circle.radius, 1e-9)
 }
 
-fn tea() -> Sets { Sets.from_counts([(["tea"], 100)]) }
+pub fn tea() -> Sets { Sets.from_counts([(["tea"], 100)]) }
 
 test "a name is stacked above its count" {
   result = captioned(tea(), square, sized(40.0), sized(30.0))
@@ -158,7 +158,7 @@ fn all_and_staff() -> Sets {
   Sets.from_counts([(["all"], 1000), (["staff"], 10), (["all", "staff"], 10)])
 }
 
-fn with_staff_name(size: Extent, options: Options = Options {}) -> Captioned {
+pub fn with_staff_name(size: Extent, options: Options = Options {}) -> Captioned {
   venn.lay_out_with_captions(
     all_and_staff(),
     square,
@@ -167,7 +167,7 @@ fn with_staff_name(size: Extent, options: Options = Options {}) -> Captioned {
   )
 }
 
-fn has_radii(result: Captioned, large: F64, small: F64) -> Bool {
+pub fn has_radii(result: Captioned, large: F64, small: F64) -> Bool {
   circles = result.diagram.circles
   circles[0].radius.is_near(large, 1e-6) and circles[1].radius.is_near(small, 1e-6)
 }
