@@ -65,7 +65,13 @@ pub data Diagram {
   area_per_item: F64,
 }
 
-pub type LayoutError = bad_canvas | bad_tolerance | bad_min_width | bad_area_per_item
+pub type LayoutError =
+  | bad_canvas
+  | bad_tolerance
+  | bad_min_width
+  | bad_area_per_item
+  // A circle would leave the canvas or enter its padding.
+  | area_per_item_too_large
 
 pub LayoutError is Shown {
   fn text(self) -> Text {
@@ -74,6 +80,7 @@ pub LayoutError is Shown {
       :bad_tolerance => "the tolerance has to be 0 or more"
       :bad_min_width => "min_width has to be 0 or more"
       :bad_area_per_item => "area_per_item has to be finite and above 0"
+      :area_per_item_too_large => "area_per_item is too large for these sets to fit on the canvas (without it, the diagram reports the largest that fits)"
     }
   }
 }
@@ -82,12 +89,11 @@ pub LayoutError is Shown {
 // The same arguments always give the same diagram.
 pub fn lay_out(sets: Sets, canvas: Canvas, options: Options = Options {}) -> Diagram
     fails LayoutError {
-  // Any sets can be laid out, however badly circles suit them.
-  claim succeeds
-    == (canvas.is_usable()
-      and options.tolerance >= 0.0
-      and (options.min_width else 0.0) >= 0.0
-      and (if options.area_per_item is some(area) { area.is_finite() and area > 0.0 }))
+  // Any sets can be laid out, however badly circles suit them, though not at every scale.
+  claim if succeeds { are_valid(canvas, options) }
+  claim if are_valid(canvas, options) {
+    succeeds or (options.area_per_item is not none and fails :area_per_item_too_large)
+  }
 
   claim if succeeds { result.circles.map(circle => circle.name) == sets.names }
 
@@ -163,19 +169,16 @@ pub fn lay_out_with_captions(
   size_of: pure fn(Subject) -> Extent?,
   options: Options = Options {},
 ) -> Captioned fails LayoutError | BadCaptionSize {
+  // Captions only add one reason to refuse a call, which is a bad size.
   claim succeeds
-    == (canvas.is_usable()
-      and options.tolerance >= 0.0
-      and (options.min_width else 0.0) >= 0.0
-      and (if options.area_per_item is some(area) { area.is_finite() and area > 0.0 })
-      and every subject: Subject {
-        if can_be_asked_for(subject, sets) and size_of(subject) is some(size) {
-          size.width.is_finite()
-            and size.width > 0.0
-            and size.height.is_finite()
-            and size.height > 0.0
-        }
-      })
+    == (lay_out(sets, canvas, options) returns _ and every subject: Subject {
+      if can_be_asked_for(subject, sets) and size_of(subject) is some(size) {
+        size.width.is_finite()
+          and size.width > 0.0
+          and size.height.is_finite()
+          and size.height > 0.0
+      }
+    })
 
   // Every caption that's asked for comes back exactly once, and no other does.
   claim if succeeds {
@@ -216,6 +219,13 @@ pub fn lay_out_with_captions(
   Captioned { diagram: diagram_of(sets, picture, min_width, options.tolerance), captions }
 }
 
+spec fn are_valid(canvas: Canvas, options: Options) -> Bool {
+  canvas.is_usable()
+    and options.tolerance >= 0.0
+    and (options.min_width else 0.0) >= 0.0
+    and if options.area_per_item is some(area) { area.is_finite() and area > 0.0 }
+}
+
 // Returns the picture before any shrinking for captions.
 fn full_picture(sets: Sets, canvas: Canvas, options: Options) -> drawing.Picture fails LayoutError {
   if not canvas.is_usable() { fail LayoutError.bad_canvas }
@@ -225,7 +235,25 @@ fn full_picture(sets: Sets, canvas: Canvas, options: Options) -> drawing.Picture
   area = options.area_per_item else return drawing.draw(sets, canvas)
   if not (0.0 < area < F64.infinity()) { fail LayoutError.bad_area_per_item }
 
-  drawing.draw(sets, canvas).at_scale(sets, canvas, area.sqrt())
+  at_chosen_scale(drawing.draw(sets, canvas), sets, canvas, area)
+}
+
+// Rounding can push a rim out of a frame that it just fits. This share of the scale brings it back.
+const a_hair_less = 1.0 - 1e-14
+
+// A picture that doesn't fit is refused, since a smaller one couldn't be compared with others.
+fn at_chosen_scale(
+  full: drawing.Picture,
+  sets: Sets,
+  canvas: Canvas,
+  area_per_item: F64,
+) -> drawing.Picture fails LayoutError {
+  scale = area_per_item.sqrt()
+  var picture = full.at_scale(sets, canvas, scale)
+  if not picture.is_on(canvas) { picture = full.at_scale(sets, canvas, scale * a_hair_less) }
+  if not picture.is_on(canvas) { fail LayoutError.area_per_item_too_large }
+
+  picture
 }
 
 fn diagram_of(sets: Sets, picture: drawing.Picture, min_width: F64, tolerance: F64) -> Diagram {

@@ -48,6 +48,16 @@ pub data Picture { discs: List<Disc>, scale: F64 }
 
 pub fn Picture.area_per_item(self) -> F64 { @scale * @scale }
 
+// Whether every disc is on the canvas and out of its padding.
+pub fn Picture.is_on(self, canvas: Canvas) -> Bool {
+  @discs.all(disc => {
+    canvas.padding <= disc.center.x - disc.radius
+      and disc.center.x + disc.radius <= canvas.width - canvas.padding
+      and canvas.padding <= disc.center.y - disc.radius
+      and disc.center.y + disc.radius <= canvas.height - canvas.padding
+  })
+}
+
 pub spec fn Picture.is_to_scale(self, sets: Sets) -> Bool {
   @discs.size == sets.names.size
     and every set, disc in @discs { is_radius_for(disc.radius, sets.size_of(set), @scale) }

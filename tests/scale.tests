@@ -99,6 +99,49 @@ test "an area per item that isn't finite and above 0 is refused" {
   expect venn.lay_out_with_captions(sets, square, counts_only, options) fails :bad_area_per_item
 }
 
+test "a scale at which the picture would leave the canvas or enter its padding is refused" {
+  // The largest radius is 200 on the square, and 240 on the others.
+  (canvas, largest) = each(
+    (square, 400.0 * pi),
+    (page, 576.0 * pi),
+    (Canvas { ..page, width: 500.0, height: 800.0 }, 576.0 * pi),
+  )
+  options = at(each(largest * (1.0 + 1e-12), largest * 2.0, F64.max_value()))
+  expect venn.lay_out(tea(), canvas, options) fails :area_per_item_too_large
+  expect venn.lay_out_with_captions(
+    tea(),
+    canvas,
+    counts_only,
+    options,
+  ) fails :area_per_item_too_large
+}
+
+test "a picture that just fits is drawn, whichever way it's rounded" {
+  size = each(1..=200)
+  one = venn.lay_out(Sets.from_counts([(["a"], size)]), square, at(40_000.0 * pi / F64(size)))
+  expect has_circle(one, 0, 200.0, 200.0, 200.0) and one.circles[0].radius <= 200.0
+
+  // Circles of 200 and 100 across have a gap of 22.5.
+  sets = Sets.from_counts([(["a"], 4 * size), (["b"], size)])
+  [a, b] = venn.lay_out(
+    sets,
+    Canvas { width: 342.5, height: 250.0, padding: 10.0 },
+    at(2500.0 * pi / F64(size)),
+  ).circles else panic("there are two")
+  expect 10.0 <= a.x - a.radius < 10.0 + 1e-9 and 332.5 - 1e-9 < b.x + b.radius <= 332.5
+}
+
+test "the area per item that a plain diagram reports draws that diagram again" {
+  sets = drinks(each(45..245))
+  plain = venn.lay_out(sets, screen)
+  again = venn.lay_out(sets, screen, at(plain.area_per_item))
+  expect again.area_per_item == plain.area_per_item
+  for set, circle in plain.circles {
+    expect has_circle(again, set, circle.x, circle.y, circle.radius)
+  }
+}
+
 test "a refusal names the option" {
+  expect "{LayoutError.area_per_item_too_large}".starts_with("area_per_item is too large")
   expect "{LayoutError.bad_area_per_item}" == "area_per_item has to be finite and above 0"
 }
