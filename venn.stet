@@ -18,6 +18,7 @@ import ./geometry/disc { Disc }
 import ./geometry/rect
 import ./geometry/to_scale { has_area_for, is_ordinary, is_radius_for, radius_gives_area }
 import ./layout/canvas as drawing
+import ./layout/cluster { are_clusters_apart }
 import ./report
 
 pub type Sets = counting.Sets
@@ -72,6 +73,8 @@ pub type LayoutError =
   | bad_area_per_item
   // A circle would leave the canvas or enter its padding.
   | area_per_item_too_large
+  // Rounding would make unrelated circles touch, or lose the digits of an area.
+  | area_per_item_too_small
 
 pub LayoutError is Shown {
   fn text(self) -> Text {
@@ -81,6 +84,8 @@ pub LayoutError is Shown {
       :bad_min_width => "min_width has to be 0 or more"
       :bad_area_per_item => "area_per_item has to be finite and above 0"
       :area_per_item_too_large => "area_per_item is too large for these sets to fit on the canvas (without it, the diagram reports the largest that fits)"
+      :area_per_item_too_small =>
+        "area_per_item is too small for floats to place and measure these circles"
     }
   }
 }
@@ -92,7 +97,9 @@ pub fn lay_out(sets: Sets, canvas: Canvas, options: Options = Options {}) -> Dia
   // Any sets can be laid out, however badly circles suit them, though not at every scale.
   claim if succeeds { are_valid(canvas, options) }
   claim if are_valid(canvas, options) {
-    succeeds or (options.area_per_item is not none and fails :area_per_item_too_large)
+    succeeds
+      or (options.area_per_item is not none
+        and fails :area_per_item_too_large | :area_per_item_too_small)
   }
 
   claim if succeeds { result.circles.map(circle => circle.name) == sets.names }
@@ -252,6 +259,11 @@ fn at_chosen_scale(
   var picture = full.at_scale(sets, canvas, scale)
   if not picture.is_on(canvas) { picture = full.at_scale(sets, canvas, scale * a_hair_less) }
   if not picture.is_on(canvas) { fail LayoutError.area_per_item_too_large }
+
+  has_lost_digits = sets.total > 0 and area_per_item < F64.smallest_normal()
+  if has_lost_digits or not are_clusters_apart(sets, picture.discs) {
+    fail LayoutError.area_per_item_too_small
+  }
 
   picture
 }

@@ -66,6 +66,24 @@ pub fn find_clusters(sets: Sets) -> List<Cluster> {
   group_linked_regions(sets).map(regions => cluster_of(sets, regions))
 }
 
+// Whether no set's disc touches that of a set in another cluster.
+pub fn are_clusters_apart(sets: Sets, discs: [Disc]) -> Bool {
+  require discs.size == sets.names.size
+
+  if sets.counts.is_empty() { return true }
+
+  roots = link_sets(sets.counts.keys(), discs.size)
+  for i, disc in discs {
+    for j, other in discs[..i] {
+      // An empty set is in no cluster.
+      if roots[i] == roots[j] or disc.radius == 0.0 or other.radius == 0.0 { continue }
+      if not (disc.distance_to(other) > disc.radius + other.radius) { return false }
+    }
+  }
+
+  true
+}
+
 pub spec fn Cluster.has(self, set: Int) -> Bool {
   any equal_sets in @sets { equal_sets.has(set) }
 }

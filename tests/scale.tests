@@ -141,7 +141,31 @@ test "the area per item that a plain diagram reports draws that diagram again" {
   }
 }
 
+test "a scale at which rounding would make unrelated circles touch is refused" {
+  unrelated = Sets.from_counts([(["a"], 7), (["b"], 2)])
+  expect venn.lay_out(unrelated, screen, at(1e-20)).regions.size == 2
+  expect venn.lay_out(unrelated, screen, at(1e-30)) fails :area_per_item_too_small
+  expect venn.lay_out_with_captions(
+    unrelated,
+    screen,
+    counts_only,
+    at(1e-30),
+  ) fails :area_per_item_too_small
+
+  // The ends of a chain share no items, but they're in one cluster, and an empty set is in none.
+  chain = Sets.from_items([("a", [1]), ("b", [1, 2]), ("c", [2]), ("empty", [])])
+  expect venn.lay_out(chain, screen, at(1e-40)).regions.all(region => region.fault is not none)
+}
+
+test "a scale at which areas would lose their digits is refused" {
+  least = F64.smallest_normal()
+  expect venn.lay_out(tea(), square, at(least)).regions[0].drawn.is_near(100.0, 1e-12)
+  options = at(each(least.nextafter(0.0), F64.from_bits(1)))
+  expect venn.lay_out(tea(), square, options) fails :area_per_item_too_small
+}
+
 test "a refusal names the option" {
+  expect "{LayoutError.area_per_item_too_small}".starts_with("area_per_item is too small")
   expect "{LayoutError.area_per_item_too_large}".starts_with("area_per_item is too large")
   expect "{LayoutError.bad_area_per_item}" == "area_per_item has to be finite and above 0"
 }
