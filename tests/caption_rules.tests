@@ -165,6 +165,11 @@ fn expect_right_place(
 fn expect_shrunk_from(diagram: Diagram, full: Diagram, canvas: Canvas, rounding: F64) {
   share = (diagram.area_per_item / full.area_per_item).sqrt()
   expect [1.0, 0.95, 0.9, 0.85, 0.8, 0.75, 0.7].any(step => share.is_near(step, 1e-12))
+  expect_same_arrangement(diagram, full, canvas, rounding)
+}
+
+pub fn expect_same_arrangement(diagram: Diagram, full: Diagram, canvas: Canvas, rounding: F64) {
+  share = (diagram.area_per_item / full.area_per_item).sqrt()
   middle = vec2(canvas.width, canvas.height) * 0.5
   for i, circle in diagram.circles {
     was = vec2(full.circles[i].x, full.circles[i].y)
@@ -187,15 +192,18 @@ pub fn expect_caption_rules(result: Captioned, sizes: Map<Subject, Extent>, canv
   for caption in result.captions { expect_right_place(result.diagram, sizes, caption, rounding) }
 }
 
-fn expect_all_rules(edit rng: random.Rng, sets: SetCount, canvas: Canvas, options: Options) {
+pub fn random_counts(edit rng: random.Rng, sets: SetCount) -> List<Int> {
   var counts = List.filled(1 << sets, 0)
   most_digits = rng.below(6)
   for home in random_homes(edit rng, sets) {
     counts[home] = 1 + rng.below(10.pow(rng.below(most_digits + 1)))
   }
 
-  // Some diagrams have room to spare, and others are crowded. Few sizes are used, so some tie.
-  full = venn.lay_out(sets_with(counts), canvas, options)
+  counts
+}
+
+// Some diagrams have room to spare, and others are crowded. Few sizes are used, so some tie.
+pub fn random_sizes(edit rng: random.Rng, full: Diagram, canvas: Canvas) -> Map<Subject, Extent> {
   unit = (min(canvas.width, canvas.height) - 2.0 * canvas.padding) / 2.0.powi(4 + rng.below(4))
   var sizes = Map<Subject, Extent>()
   for subject in subjects_of(full) {
@@ -203,6 +211,13 @@ fn expect_all_rules(edit rng: random.Rng, sets: SetCount, canvas: Canvas, option
     if rng.below(5) > 0 { sizes[subject] = Extent { width, height } }
   }
 
+  sizes
+}
+
+fn expect_all_rules(edit rng: random.Rng, sets: SetCount, canvas: Canvas, options: Options) {
+  counts = random_counts(edit rng, sets)
+  full = venn.lay_out(sets_with(counts), canvas, options)
+  sizes = random_sizes(edit rng, full, canvas)
   result =
     venn.lay_out_with_captions(sets_with(counts), canvas, subject => sizes.get(subject), options)
   expect_caption_rules(result, sizes, canvas)
