@@ -16,7 +16,9 @@ import ./captions/rules { can_be_asked_for, is_subject_of, is_true_to, keeps_siz
 import ./counting/sets as counting
 import ./geometry/disc { Disc }
 import ./geometry/rect
-import ./geometry/to_scale { has_area_for, is_ordinary, is_radius_for, radius_gives_area }
+import ./geometry/to_scale {
+  has_area_for, is_as_chosen, is_ordinary, is_radius_at, is_radius_for, radius_gives_area,
+}
 import ./layout/canvas as drawing
 import ./layout/cluster { are_clusters_apart }
 import ./report
@@ -120,6 +122,26 @@ pub fn lay_out(sets: Sets, canvas: Canvas, options: Options = Options {}) -> Dia
     }
   }
 
+  // A chosen scale is the one that's reported and drawn, but for rounding.
+  claim if succeeds and options.area_per_item is some(area) {
+    is_as_chosen(result.area_per_item, area, sets.total)
+  }
+
+  // Each radius then comes from its set's size and that scale, whatever else is drawn.
+  claim if succeeds and options.area_per_item is some(area) {
+    every set, circle in result.circles { is_radius_at(circle.radius, sets.size_of(set), area) }
+  }
+
+  // However large a scale is chosen, no circle leaves the canvas or enters its padding.
+  claim if succeeds and options.area_per_item is not none {
+    every circle in result.circles {
+      canvas.padding <= circle.x - circle.radius
+        and canvas.padding <= circle.y - circle.radius
+        and circle.x + circle.radius <= canvas.width - canvas.padding
+        and circle.y + circle.radius <= canvas.height - canvas.padding
+    }
+  }
+
   claim if succeeds { result.regions.sum(region => region.wanted) == sets.total }
   claim if succeeds {
     every region in result.regions { report.is_judged_fairly(region, options.tolerance) }
@@ -176,16 +198,18 @@ pub fn lay_out_with_captions(
   size_of: pure fn(Subject) -> Extent?,
   options: Options = Options {},
 ) -> Captioned fails LayoutError | BadCaptionSize {
-  // Captions only add one reason to refuse a call, which is a bad size.
-  claim succeeds
-    == (lay_out(sets, canvas, options) returns _ and every subject: Subject {
-      if can_be_asked_for(subject, sets) and size_of(subject) is some(size) {
-        size.width.is_finite()
-          and size.width > 0.0
-          and size.height.is_finite()
-          and size.height > 0.0
-      }
-    })
+  spec is_valid = are_valid(canvas, options) and every subject: Subject {
+    if can_be_asked_for(subject, sets) and size_of(subject) is some(size) {
+      size.width.is_finite() and size.width > 0.0 and size.height.is_finite() and size.height > 0.0
+    }
+  }
+
+  claim if succeeds { is_valid }
+  claim if is_valid {
+    succeeds
+      or (options.area_per_item is not none
+        and fails :area_per_item_too_large | :area_per_item_too_small)
+  }
 
   // Every caption that's asked for comes back exactly once, and no other does.
   claim if succeeds {
@@ -216,6 +240,11 @@ pub fn lay_out_with_captions(
   // Whatever its size, the diagram is as true as a plain one.
   claim if succeeds {
     result.diagram.is_faithful(sets, options.min_width_on(canvas), options.tolerance)
+  }
+
+  // At a chosen scale, asking for captions changes nothing in the diagram.
+  claim if succeeds and options.area_per_item is not none {
+    identical(result.diagram, lay_out(sets, canvas, options))
   }
 
   requests = request.ask(sets, size_of)
@@ -255,6 +284,13 @@ fn at_chosen_scale(
   canvas: Canvas,
   area_per_item: F64,
 ) -> drawing.Picture fails LayoutError {
+  proved require full.is_to_scale(sets), if sets.total == 0 { full.scale == 0.0 }
+
+  claim if succeeds { result.is_to_scale(sets) and result.is_on(canvas) }
+  claim if succeeds {
+    is_as_chosen(result.area_per_item(), area_per_item, sets.total)
+  }
+
   scale = area_per_item.sqrt()
   var picture = full.at_scale(sets, canvas, scale)
   if not picture.is_on(canvas) { picture = full.at_scale(sets, canvas, scale * a_hair_less) }

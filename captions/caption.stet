@@ -45,6 +45,7 @@ pub fn fit(
   requests: [Request],
   may_shrink: Bool,
 ) -> (Picture, List<Caption>) {
+  claim may_shrink or identical(result.0, full)
   claim if full.is_to_scale(sets) { result.0.is_to_scale(sets) }
   claim if report.measure(result.0.discs, result.0.area_per_item(), min_width) returns drawn {
     if every request in requests { is_subject_of(request.subject, request.owner, sets) } {

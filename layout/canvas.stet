@@ -67,6 +67,7 @@ pub spec fn Picture.is_to_scale(self, sets: Sets) -> Bool {
 pub fn draw(sets: Sets, canvas: Canvas) -> Picture {
   require canvas.is_usable()
 
+  claim if sets.total == 0 { result.scale == 0.0 }
   claim result.discs.size == sets.names.size
   claim every set, disc in result.discs {
     is_radius_for(disc.radius, sets.size_of(set), result.scale)
@@ -111,6 +112,8 @@ pub fn Picture.shrunk(self, sets: Sets, canvas: Canvas, share: F64) -> Picture {
 // Returns the picture at another scale, about the middle of the canvas. One with no items has no
 // scale, and stays as it is.
 pub fn Picture.at_scale(self, sets: Sets, canvas: Canvas, scale: F64) -> Picture {
+  claim if @is_to_scale(sets) { result.is_to_scale(sets) }
+
   if sets.total == 0 { self } else { @resized(sets, canvas, scale, scale / @scale) }
 }
 

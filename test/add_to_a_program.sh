@@ -36,6 +36,10 @@ pub fn draw(audiences: [(Text, List<Text>)], canvas: Canvas) -> Diagram
 pub fn caption(sets: Sets, canvas: Canvas) -> Captioned fails LayoutError | BadCaptionSize {
   venn.lay_out_with_captions(sets, canvas, _ => Extent { width: 50.0, height: 16.0 })
 }
+
+pub fn draw_at(sets: Sets, canvas: Canvas, area_per_item: F64) -> Diagram fails LayoutError {
+  venn.lay_out(sets, canvas, venn.Options { area_per_item })
+}
 STET
 
 # A `proved require` on any pub function would make every user prove the package's claims again.
