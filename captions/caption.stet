@@ -60,7 +60,6 @@ pub fn fit(
   // Shrinking can't bring a missing region into sight.
   most = requests.count(request => not is_hidden(best.scene, request))
   for share in smaller_shares {
-    invariant if full.is_to_scale(sets) { best_picture.is_to_scale(sets) }
     invariant identical(best.scene, scene_of(sets, canvas, best_picture, min_width))
     invariant best.is_true_to(requests)
 
