@@ -92,25 +92,63 @@ The names come back first, in the sets' order, and then the counts, in the regio
 | `:callout(box, line)` | The box is outside every circle. The line runs `from` its edge `to` the region's label point, or to the set's rim. Names get room first, and then counts, largest first. |
 | `:left_out(reason)` | The reason is `:cant_be_seen` for the count of a missing region, and otherwise `:no_room`. They print as "can't be seen" and "no room". |
 
-**Draw the circles of `captioned.diagram`,** and not those from `lay_out`. The picture shrinks about the canvas's center, in steps of 5% down to 70%, if that places more captions.
+**Draw the circles of `captioned.diagram`,** and not those from `lay_out`. The picture shrinks about the canvas's center, in steps of 5% down to 70%, if that places more captions, unless you choose its scale.
 
 On 800 by 500 with padding 10, names of 100 by 16 and counts of 50 by 16, **5 of 1,000 four-set audiences had a "no room" (0.5%),** and none of 1,000 each with one, two or three sets. In those audiences each set reaches 3% to 50% of the people, and the sets overlap more than by chance, as tests/audiences.tests makes them. Of the four-set ones, 40% have a region with under 8 units of room, and 7% shrank. With each of the fifteen regions given 1 to 10,000 items, evenly by order of magnitude, 2.8% had a "no room".
 
 Four sets with captions take about 3 ms. It's the captions with no room that are slow, since every place is tried at every size. With boxes of 50 by 16, twelve tangled sets take 2 s, a chain of 60 takes 5 s, and 300 unrelated sets take 16 s.
+
+## Two months at one scale
+Each picture fills its own canvas, so two can't be compared. To compare them, give both the same `area_per_item`, in the canvas's units squared. The smaller of the two that they have by default fits both.
+
+```stet
+import charts/venn { Canvas, Options, Sets }
+
+fn main() {
+  may = Sets.from_counts([(["tea"], 120), (["coffee"], 200), (["tea", "coffee"], 45)])
+  june = Sets.from_counts([(["tea"], 120), (["coffee"], 400), (["tea", "coffee"], 45)])
+  canvas = Canvas { width: 600.0, height: 400.0, padding: 10.0 }
+  area_per_item =
+    min(venn.lay_out(may, canvas).area_per_item, venn.lay_out(june, canvas).area_per_item)
+  for month in [may, june] {
+    diagram = venn.lay_out(month, canvas, Options { area_per_item })
+    for circle in diagram.circles { Console.print("{circle.name}: r {circle.radius.round()}") }
+  }
+}
+```
+```text
+tea: r 104
+coffee: r 134
+tea: r 104
+coffee: r 190
+```
+
+A month with no items reports an area per item of 0, and fits at any scale, so leave it out of that `min`.
+
+The picture keeps its arrangement, and is resized about the canvas's center. `min_width` stays the same, so a thin region may go missing at a small scale. The option works with captions too. The picture then never shrinks for them, and any that don't fit have "no room". A tiny picture can have those even on an empty canvas, since the first callouts crowd around it and block the others' lines.
+
+| `LayoutError` | When `area_per_item` is refused |
+|-|-|
+| `:bad_area_per_item` | It isn't finite and above 0. |
+| `:area_per_item_too_large` | A circle would leave the canvas or enter its padding. |
+| `:area_per_item_too_small` | Rounding would make unrelated circles touch, which for two small sets on 600 by 400 takes about 1e-28. Or it's under 2.2e-308, where areas lose their digits. |
 
 ## What's proved
 The proofs take Stet's own libraries on trust, and `from_items` is checked for items that are Ints.
 - **No call panics,** though one can run out of memory. That every call ends is only tested. Stet can't yet carry this proof into your code, so a caller of `lay_out` can say `must only panic explicitly`, but not `must not panic`.
 - **Counts from items** are exact for each region and each set, and the regions' add up to the number of distinct items.
 - **Given counts** are accepted only if some sets could have them all, with no items in an overlap that isn't listed. If they were taken from real items (as many as a list can hold), and list every set and every overlap that has items, they're always accepted, and give those items' exact regions.
-- **Circles are to scale.** `lay_out` refuses no sets, and returns a circle for each. Its radius is √(size / π) times one scale that all the circles share, whose square is `area_per_item`. If that's between 1e-30 and 1e30, each area is right to 14 digits, rounding included. That the scale suits the canvas, or is above 0 at all, is only tested.
+- **Circles are to scale.** `lay_out` refuses no sets unless you choose a scale, and returns a circle for each. Its radius is √(size / π) times one scale that all the circles share, whose square is `area_per_item`. If that's between 1e-30 and 1e30, each area is right to 14 digits, rounding included. That the default scale suits the canvas, or is above 0 at all, is only tested.
 - **Each region is listed once** if it has items or is measured to have any area, and no other is. It has its own exact count, and the size and label that were measured for it on the returned circles. Finding the circles' regions and working out their areas are only tested.
 - **Faults follow the table above,** with the defaults given there, and `wrong_regions` returns just the regions that have one. The proof takes a region to be too thin if it got no label. That such a region really is too thin is only tested.
 - **A label is inside its region and no other.** Its `room` is the distance to the nearest rim, as floats work it out, and is at least half of `min_width`. A region gets a label whenever the search finds such a point. That the search finds one where there is one is only tested.
-- **Every caption that you ask for comes back exactly once,** and no other does. A placed one has the size that you gave. One that's left out says "can't be seen" just if it's the count of a region that got no label. Only a bad canvas, option or size is refused.
+- **Every caption that you ask for comes back exactly once,** and no other does. A placed one has the size that you gave. One that's left out says "can't be seen" just if it's the count of a region that got no label. Only a bad canvas, option or size is refused, or else a chosen scale, as too large or too small.
 - **Placed boxes stay on the canvas and out of its padding, and no two overlap,** with their edges as floats add them up.
 - **The other rules for placed captions are checked on every call,** and it's proved that none is returned unless it passes, against the returned circles. No line passes through a box or meets another line. An inside box is wholly in its own region. A callout's box is outside every circle, and its line runs from the box's edge to its own label point, or to its own rim but for rounding. The geometry of those checks is only tested, and so is that any caption gets placed at all.
 - **A diagram with captions keeps the rules above** for circles, regions, faults and labels, whether or not it shrank.
+- **At the same chosen scale, sets of the same size get the same radius,** on any canvas, and the diagram reports the area per item that you chose. Both hold to 13 digits, if it's between 1e-30 and 1e30. With no items it reports 0.
+- **At a chosen scale, captions change nothing in the diagram.** It's exactly the one that `lay_out` returns.
+- **A chosen scale is refused unless it's finite and above 0.** That every circle is then on the canvas and out of its padding is checked on every call, and it's proved that no diagram skips the check. That a scale which fits is accepted is only tested.
 
 ## What's only tested
 Whole diagrams are generated with up to nine sets, from items and from counts, with varied canvases and options. They're checked against a slow way of measuring that shares no code with the package.
@@ -118,10 +156,11 @@ Whole diagrams are generated with up to nine sets, from items and from counts, w
 - Each visible region has a label point, with at least 98% of the room of any point on a grid.
 - A set that has items gets a radius above 0, and areas are proportional to 12 digits on the largest and smallest canvases too.
 - A canvas is accepted up to the limits in NOTES.md, and refused beyond them.
-- The picture fills the canvas unless it shrank for captions, and stays inside the padding, and unrelated clusters never touch.
+- The picture fills the canvas unless it shrank for captions or its scale was chosen, and stays inside the padding, and unrelated clusters never touch.
 - Two sets of any sizes are drawn to scale, but for rounding. So are chains of very different sizes, a small set across the rims of two large ones, and samples of up to six of similar sizes that circles can show. The search is local, so it may miss a better arrangement.
 - Captions are generated for up to six sets, with varied sizes, and checked with separate geometry. They never collide or point at the wrong thing, a caption is inside just when the rules say so, and the same input gives the same captions. The checks for boxes and lines are also compared with exact answers on a grid.
 - Captions come back in order, and get room in order. The picture shrinks about its center to the largest size that places the most, and asking for none gives the plain diagram.
 - At most one ordinary audience in twenty has a "no room", in 200 of each number of sets up to four.
 - A lone callout's line is about as short as from any place on a grid, and it's left out only if no such place is free. The search tries rows that are at most a 64th of the canvas apart, and never moves a caption that it has placed, so "no room" means that it found none.
+- Diagrams of up to six sets keep the rules for circles, regions and captions at a chosen scale, from the largest that fits down to 2.2e-308, and have the plain diagram's arrangement. A scale is refused only as the table above says, and one that just fits is accepted. That unrelated clusters don't touch is also checked on every such call.
 - The package can be added to a new project with no warning of panics, and leaves that project nothing to prove.

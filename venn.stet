@@ -45,7 +45,7 @@ pub data Options {
   // thousandth of the canvas's shorter side.
   min_width: F64? = none,
   // The area that stands for one item, in the canvas's units squared. Give diagrams the same one to
-  // compare them. By default the picture is as large as fits.
+  // compare them. By default the picture is as large as fits, and a larger one is refused.
   area_per_item: F64? = none,
 }
 
