@@ -134,21 +134,37 @@ The picture keeps its arrangement, and is resized about the canvas's center. `mi
 | `:area_per_item_too_small` | Rounding would make unrelated circles touch, which for two small sets on 600 by 400 takes about 1e-28. Or it's under 2.2e-308, where areas lose their digits. |
 
 ## What's proved
-The proofs take Stet's own libraries on trust, and `from_items` is checked for items that are Ints.
+The proofs take Stet's own libraries on trust, and cover `from_items` only for items that are Ints. **How well the circles overlap isn't proved.** Nor is the geometry that finds their regions, works out those areas and searches for label points. All of that is only tested, so the rules below are about the regions as they were measured.
+
+A rule that's "checked on every call" is one that the code tests before it answers. It's proved that nothing is returned unless it passes.
+
+### Calls and counts
 - **No call panics,** though one can run out of memory. That every call ends is only tested. Stet can't yet carry this proof into your code, so a caller of `lay_out` can say `must only panic explicitly`, but not `must not panic`.
-- **Counts from items** are exact for each region and each set, and the regions' add up to the number of distinct items.
-- **Given counts** are accepted only if some sets could have them all, with no items in an overlap that isn't listed. If they were taken from real items (as many as a list can hold), and list every set and every overlap that has items, they're always accepted, and give those items' exact regions.
-- **Circles are to scale.** `lay_out` refuses no sets unless you choose a scale, and returns a circle for each. Its radius is √(size / π) times one scale that all the circles share, whose square is `area_per_item`. If that's between 1e-30 and 1e30, each area is right to 14 digits, rounding included. That the default scale suits the canvas, or is above 0 at all, is only tested.
-- **Each region is listed once** if it has items or is measured to have any area, and no other is. It has its own exact count, and the size and label that were measured for it on the returned circles. Finding the circles' regions and working out their areas are only tested.
-- **Faults follow the table above,** with the defaults given there, and `wrong_regions` returns just the regions that have one. The proof takes a region to be too thin if it got no label. That such a region really is too thin is only tested.
-- **A label is inside its region and no other.** Its `room` is the distance to the nearest rim, as floats work it out, and is at least half of `min_width`. A region gets a label whenever the search finds such a point. That the search finds one where there is one is only tested.
-- **Every caption that you ask for comes back exactly once,** and no other does. A placed one has the size that you gave. One that's left out says "can't be seen" just if it's the count of a region that got no label. Only a bad canvas, option or size is refused, or else a chosen scale, as too large or too small.
-- **Placed boxes stay on the canvas and out of its padding, and no two overlap,** with their edges as floats add them up.
-- **The other rules for placed captions are checked on every call,** and it's proved that none is returned unless it passes, against the returned circles. No line passes through a box or meets another line. An inside box is wholly in its own region. A callout's box is outside every circle, and its line runs from the box's edge to its own label point, or to its own rim but for rounding. The geometry of those checks is only tested, and so is that any caption gets placed at all.
-- **A diagram with captions keeps the rules above** for circles, regions, faults and labels, whether or not it shrank.
-- **At the same chosen scale, sets of the same size get the same radius,** on any canvas, and the diagram reports the area per item that you chose. Both hold to 13 digits, if it's between 1e-30 and 1e30. With no items it reports 0.
-- **At a chosen scale, captions change nothing in the diagram.** It's exactly the one that `lay_out` returns.
-- **A chosen scale is refused unless it's finite and above 0.** That every circle is then on the canvas and out of its padding is checked on every call, and it's proved that no diagram skips the check. That a scale which fits is accepted is only tested.
+- **Counts from items are exact,** for each region and each set. The regions' counts add up to the number of distinct items.
+- **Counts that contradict one another are refused,** where an overlap that isn't listed counts as empty.
+- **Counts of real items are accepted,** and give those items' exact regions. They have to list every set, and every overlap that has items. The proof covers as many items as a list can hold.
+- **Any sets can be laid out.** Only a bad canvas, option or caption size is refused, or a chosen scale that's too large or too small. Which canvases and scales those are is only tested.
+
+### Circles and regions
+These hold with captions too, whether or not the picture shrank.
+- **Each set gets a circle, and they're all to one scale.** A circle's area is its set's size times the diagram's `area_per_item`. That's right to 14 digits, if `area_per_item` is between 1e-30 and 1e30. That the default scale is above 0, and fits the canvas, is only tested.
+- **Each region that has items or is drawn is listed once,** and no other is. It has its own exact count, and the size and label that were measured on the returned circles.
+- **Faults follow the table above,** with the defaults given there, and `wrong_regions` returns just the regions that have one. Here "too thin" means that the search found no point for a label.
+- **A label is inside its region and no other,** which is checked on every call. Its `room` is the distance to the nearest rim, and is at least half of `min_width`.
+
+### Captions
+- **Every caption that you ask for comes back exactly once,** and no other does. A placed one has the size that you gave. One that's left out says "can't be seen" if it's the count of a region with no label, and otherwise "no room". That any caption gets placed at all is only tested.
+- **Boxes stay on the canvas and out of its padding, and no two overlap.** That's checked on every call.
+- **Lines don't cross, and captions point at the right thing.** That's checked on every call too, but the geometry of these checks is only tested:
+  - No line crosses another, or passes through a box. The check asks for no gap, so **two lines can be so close that they look like one,** and a line can run along a box's edge.
+  - An inside box is wholly in its own region, and a callout's box is outside every circle.
+  - A line runs from its box's edge to its own label point, or to its own rim but for rounding.
+
+### A chosen scale
+- **It's refused if it isn't finite and above 0.**
+- **At the same scale, sets of the same size get the same radius,** on any canvas. The diagram reports the scale that you chose, or 0 if there are no items. Both hold to 13 digits, for scales between 1e-30 and 1e30.
+- **Captions change nothing in the diagram.** It's exactly the one that `lay_out` returns.
+- **Every circle is on the canvas and out of its padding.** That's checked on every call.
 
 ## What's only tested
 Whole diagrams are generated with up to nine sets, from items and from counts, with varied canvases and options. They're checked against a slow way of measuring that shares no code with the package.
