@@ -1,8 +1,7 @@
 # Notes
 
 ## Open questions
-- **What if the picture doesn't fit at the chosen scale?** The ticket doesn't say. Letting it spill would break rule 7, and drawing it smaller would break rule 12, so here it's refused.
-- **What if the scale is too small for floats?** The ticket only refuses 0 and below. Here a scale is also refused if rounding would make unrelated clusters touch (rule 7), or if it's under 2.2e-308, where areas lose their digits (rule 5).
+None.
 
 ## Rules that must always hold
 1. Each region's count is exact, and the counts add up to the number of distinct items.
@@ -36,6 +35,8 @@
 
 ## Rules for a chosen scale
 - A caller can choose the area per item, in the canvas's units squared. One that isn't finite and above 0 is refused, with a message that names the option.
+- A scale at which the picture doesn't fit is refused.
+- A scale that's too small for floats is refused. That's one at which rounding would make unrelated clusters touch, or one under 2.2e-308, where areas lose their digits.
 - The picture has the arrangement that it has without the option, resized about the canvas's center. Label points and faults describe the circles that are returned, and `min_width` doesn't change with the scale.
 - The diagram reports the chosen area per item, but for rounding. With no items it reports 0, and no scale is too large or too small.
 - The picture doesn't shrink for captions. They're placed by the same rules, and any that don't fit have "no room".
