@@ -22,6 +22,7 @@ None.
 - An overlap that isn't listed is empty.
 - A region that's too thin to see is missing, even if it's drawn to scale.
 - Where circles can't show the counts, the least error wins, even if a subset sticks out. It's reported.
+- Of rings of four sets, and of five, at most one in 1,000 has a set wholly inside one that it shares nothing with, where a picture with no fault exists. A ring is one of the kind that README.md measures.
 - There's no limit on the number of sets or counts.
 - The same sets and canvas always give the same picture, whatever order the items come in.
 - Circles are in the order of their sets. Regions start with those of the fewest sets, and one that's neither wanted nor drawn isn't listed.

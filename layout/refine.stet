@@ -18,6 +18,9 @@ const fault_cost = 0.002
 // and a strong one would bend the rest of a picture that can't be made true.
 const parted_pull = 0.1
 
+// A nudge moves a circle by about this share of its radius.
+const nudge_share = 0.1
+
 // Refining only finds the best arrangement near its start, so this tries several starts. The same
 // cluster always gets the same answer.
 pub fn arrange(cluster: Cluster) -> List<Disc> {
@@ -31,10 +34,14 @@ pub fn arrange(cluster: Cluster) -> List<Disc> {
   var best = List.filled(cluster.size(), vec2(0.0, 0.0)), best_score = F64.infinity()
   for attempt in 0..attempts_for(cluster.size()) {
     biases = List.filled_by(cluster.size(), _ => rng.normal().exp())
-    placed = place(cluster, placing_order(cluster, attempt % cluster.size(), biases))
+    var start = place(cluster, placing_order(cluster, attempt % cluster.size(), biases))
 
     // Relaxing usually helps, but it leads many starts to the same place.
-    start = if attempt % 2 == 0 { relax(cluster, placed) } else { placed }
+    if attempt % 2 == 0 {
+      // The first isn't nudged, so that a chain stays straight.
+      if attempt > 0 { start = nudged(cluster, start, edit rng) }
+      start = relax(cluster, start)
+    }
 
     // Refining can lose a small region that the start had, so the start competes too.
     for centers in [copy start, refine(cluster, start)] {
@@ -56,6 +63,16 @@ fn attempts_for(circles: Size) -> Int {
   proved require circles > 0
 
   (1500 / circles / circles).clamp(1, 24)
+}
+
+// Placing often puts every center on one line. Every pull is then along that line too, so a ring
+// could never bend to close, and its last circle would settle inside one of the others.
+fn nudged(cluster: Cluster, centers: [Point], edit rng: random.Rng) -> List<Point> {
+  proved require centers.size == cluster.size()
+
+  List.filled_by(centers.size, i => {
+    centers[i] + vec2(rng.normal(), rng.normal()) * (nudge_share * cluster.radii[i])
+  })
 }
 
 // Brings every pair as near as it can to its ideal distance.
