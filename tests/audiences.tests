@@ -1,7 +1,7 @@
 // Measures how often the captions of an ordinary audience have no room. README.md has the figure.
 
 import random
-import venn { Canvas, Extent, Sets, Subject }
+import venn { Canvas, Captioned, Extent, Options, Sets, Subject }
 import ./caption_rules { expect_caption_rules, subjects_of }
 import ./rules { SetCount, sets_with }
 
@@ -30,19 +30,25 @@ fn ordinary_size(subject: Subject) -> Extent {
   Extent { width: if subject is :name(_) { 100.0 } else { 50.0 }, height: 16.0 }
 }
 
+// Asks for every caption, and checks that they keep the rules.
+pub fn with_ordinary_captions(
+  sets: Sets,
+  canvas: Canvas,
+  options: Options = Options {},
+) -> Captioned {
+  result = venn.lay_out_with_captions(sets, canvas, subject => ordinary_size(subject), options)
+  sizes = Map.of(subjects_of(result.diagram), subject => (copy subject, ordinary_size(subject)))
+  expect_caption_rules(result, sizes, canvas)
+  result
+}
+
 test "at most one ordinary audience in twenty has a caption with no room" {
   set_time_limit(120s)
   canvas = Canvas { width: 800.0, height: 500.0, padding: 10.0 }
   channels = SetCount(each(1..=4))
   var rng = random.new(1), crowded = 0
   for _ in 0..200 {
-    result = venn.lay_out_with_captions(
-      audience(edit rng, channels),
-      canvas,
-      subject => ordinary_size(subject),
-    )
-    sizes = Map.of(subjects_of(result.diagram), subject => (copy subject, ordinary_size(subject)))
-    expect_caption_rules(result, sizes, canvas)
+    result = with_ordinary_captions(audience(edit rng, channels), canvas)
     if result.captions.any(caption => caption.placement is :left_out(:no_room)) { crowded += 1 }
   }
 

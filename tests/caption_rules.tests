@@ -4,6 +4,7 @@
 import random
 import vectors { Vec2, vec2 }
 import venn { Canvas, Caption, Captioned, Diagram, Extent, Line, Options, Rect, Region, Subject }
+import ./distances { cross }
 import ./rules { SetCount, Setting, expect_rules_of, random_homes, sets_with }
 
 // Returns how far the box is from leaving a region, which is negative if it has. With no sets, the
@@ -42,17 +43,7 @@ fn passes_through(line: Line, box: Rect, margin: F64) -> Bool {
   enters < leaves
 }
 
-fn cross(a: Line, b: Line) -> Bool {
-  (along_a, along_b, apart) = (a.to - a.from, b.to - b.from, b.from - a.from)
-  turn = along_a.cross(along_b)
-
-  // Lines that are parallel but for rounding have no crossing point to solve for.
-  turn.abs() > 1e-9 * along_a.length() * along_b.length()
-    and 0.0 < apart.cross(along_b) / turn < 1.0
-    and 0.0 < apart.cross(along_a) / turn < 1.0
-}
-
-fn box_of(caption: Caption) -> Rect? {
+pub fn box_of(caption: Caption) -> Rect? {
   match caption.placement {
     :inside(box) | :callout(box, _) => box
     :left_out(_) => none

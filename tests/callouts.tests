@@ -1,0 +1,35 @@
+// Tries examples in which a callout could be mistaken for what's around it.
+
+import venn { Captioned, Options, Sets }
+import ./audiences { with_ordinary_captions }
+import ./caption_rules { box_of }
+import ./captions { page }
+import ./distances
+
+fn placed_count(result: Captioned) -> Int { result.captions.filter_map(box_of).size }
+
+test "the lines to nested sets are apart, from each other and from the other boxes" {
+  sets = Sets.from_counts([
+    (["all"], 220),
+    (["buyers"], 20),
+    (["members"], 10),
+    (["print"], 500),
+    (["all", "buyers"], 20),
+    (["all", "members"], 10),
+    (["buyers", "members"], 10),
+    (["all", "buyers", "members"], 10),
+  ])
+  options = each(Options {}, Options { area_per_item: 300.0 })
+  result = with_ordinary_captions(sets, page, options)
+  expect placed_count(result) == 8 and result.diagram == venn.lay_out(sets, page, options)
+  for caption in result.captions {
+    :callout(_, line) = caption.placement else continue
+    for other in result.captions.filter(other => other != caption) {
+      if other.placement is :callout(_, other_line) {
+        expect distances.to_line(line, other_line) >= 2.0 - 1e-9
+      }
+
+      expect box_of(other) is some(box) and distances.to_edge(line, box) >= 2.0 - 1e-9
+    }
+  }
+}

@@ -1,0 +1,45 @@
+// Measures how far a line is from things, with geometry that shares no code with the package's.
+
+import vectors { Vec2, vec2 }
+import venn { Line, Rect }
+
+pub fn cross(a: Line, b: Line) -> Bool {
+  (along_a, along_b, apart) = (a.to - a.from, b.to - b.from, b.from - a.from)
+  turn = along_a.cross(along_b)
+
+  // Lines that are parallel but for rounding have no crossing point to solve for.
+  turn.abs() > 1e-9 * along_a.length() * along_b.length()
+    and 0.0 < apart.cross(along_b) / turn < 1.0
+    and 0.0 < apart.cross(along_a) / turn < 1.0
+}
+
+pub fn to_point(line: Line, point: Vec2<F64>) -> F64 {
+  (along, from_start, from_end) = (line.to - line.from, point - line.from, point - line.to)
+  if along.dot(from_start) <= 0.0 { return from_start.length() }
+  if along.dot(from_end) >= 0.0 { return from_end.length() }
+  along.cross(from_start).abs() / along.length()
+}
+
+pub fn to_line(line: Line, other: Line) -> F64 {
+  if cross(line, other) { return 0.0 }
+  min(
+    min(to_point(line, other.from), to_point(line, other.to)),
+    min(to_point(other, line.from), to_point(other, line.to)),
+  )
+}
+
+pub fn to_edge(line: Line, box: Rect) -> F64 {
+  (right, bottom) = (box.left + box.width, box.top + box.height)
+  corners = [
+    vec2(box.left, box.top),
+    vec2(right, box.top),
+    vec2(right, bottom),
+    vec2(box.left, bottom),
+  ]
+  var least = F64.infinity()
+  for i, from in corners {
+    least = min(least, to_line(line, Line { from, to: corners[(i + 1) % 4] }))
+  }
+
+  least
+}
