@@ -12,7 +12,9 @@ must not panic
 import vectors { vec2 }
 import ./captions/caption
 import ./captions/request
-import ./captions/rules { can_be_asked_for, is_subject_of, is_true_to, keeps_size, never_collide }
+import ./captions/rules {
+  can_be_asked_for, is_subject_of, is_true_to, keeps_margin, keeps_size, never_collide,
+}
 import ./counting/sets as counting
 import ./geometry/disc { Disc }
 import ./geometry/rect
@@ -233,6 +235,21 @@ pub fn lay_out_with_captions(
     every each in result.captions {
       any owner: request.Owner {
         is_subject_of(each.subject, owner, sets) and is_true_to(each.placement, owner, discs, drawn)
+      }
+    }
+  }
+
+  // Every line keeps its margin from the other captions' boxes and lines.
+  claim if succeeds {
+    discs = discs_of(result.diagram.circles)
+    drawn = report.measure(discs, result.diagram.area_per_item, options.min_width_on(canvas))
+    every i, each in result.captions {
+      every j, other in result.captions {
+        i == j or any owner: request.Owner, other_owner: request.Owner {
+          is_subject_of(each.subject, owner, sets)
+            and is_subject_of(other.subject, other_owner, sets)
+            and keeps_margin(each.placement, owner, other.placement, other_owner, drawn)
+        }
       }
     }
   }

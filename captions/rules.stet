@@ -2,7 +2,7 @@
 
 import ../counting/sets { Members, Sets }
 import ../geometry/disc { Disc, is_on_rim }
-import ../geometry/rect { Extent, Line, Rect, is_inside, is_outside }
+import ../geometry/rect { Extent, Line, Rect, clears_line, clears_rect, is_inside, is_outside }
 import ../layout/canvas { Canvas }
 import ../report { Drawn }
 import ./caption { Caption, Placement }
@@ -35,6 +35,7 @@ pub spec fn are_right(
 ) -> Bool {
   captions.size == requests.size
     and never_collide(captions, canvas)
+    and keep_margins(captions, requests, drawn)
     and every i, caption in captions {
       caption.subject == requests[i].subject
         and keeps_size(caption.placement, requests[i].size)
@@ -85,6 +86,53 @@ spec fn are_apart(a: Rect, b: Rect) -> Bool {
     or b.left + b.width <= a.left
     or a.top + a.height <= b.top
     or b.top + b.height <= a.top
+}
+
+pub spec fn keep_margins(
+  captions: [Caption],
+  requests: [Request],
+  drawn: Map<Members, Drawn>,
+) -> Bool {
+  captions.size == requests.size and every i, caption in captions {
+    every j, other in captions {
+      i == j
+        or keeps_margin(
+          caption.placement,
+          requests[i].owner,
+          other.placement,
+          requests[j].owner,
+          drawn,
+        )
+    }
+  }
+}
+
+// A line stays its margin away from another caption's box, and the smaller of their margins away
+// from its line.
+pub spec fn keeps_margin(
+  placement: Placement,
+  owner: Owner,
+  other: Placement,
+  other_owner: Owner,
+  drawn: Map<Members, Drawn>,
+) -> Bool {
+  :callout(box, line) = placement else return true
+  margin = margin_of(box, owner, drawn)
+  match other {
+    :inside(other_box) => clears_rect(line, other_box, margin)
+    :callout(other_box, other_line) => clears_rect(line, other_box, margin)
+      and clears_line(line, other_line, min(margin, margin_of(other_box, other_owner, drawn)))
+    :left_out(_) => true
+  }
+}
+
+spec fn margin_of(box: Rect, owner: Owner, drawn: Map<Members, Drawn>) -> F64 {
+  eighth = min(box.width, box.height) / 8.0
+  if owner is :region(members) and drawn.get(members)?.label is some(label) {
+    min(eighth, label.room / 2.0)
+  } else {
+    eighth
+  }
 }
 
 // The caption is in its owner's region, points at its owner, or gives the true reason for neither.

@@ -83,6 +83,29 @@ pub fn Line.avoids(self, other: Line) -> Bool {
     or other.has_on_one_side([@from, @to])
 }
 
+// These three aren't methods either, so that they stay private to the package.
+pub fn clears_point(line: Line, point: Point, margin: F64) -> Bool {
+  (along, toward) = (line.to - line.from, point - line.from)
+  (reach, whole) = (along.dot(toward), along.length_squared())
+  share = if reach <= 0.0 { 0.0 } else if reach >= whole { 1.0 } else { reach / whole }
+  (toward - along * share).length() >= margin
+}
+
+// Shapes with straight sides that don't meet are nearest at an end or a corner.
+pub fn clears_line(line: Line, other: Line, margin: F64) -> Bool {
+  line.avoids(other)
+    and clears_point(line, other.from, margin)
+    and clears_point(line, other.to, margin)
+    and clears_point(other, line.from, margin)
+    and clears_point(other, line.to, margin)
+}
+
+pub fn clears_rect(line: Line, rect: Rect, margin: F64) -> Bool {
+  line.misses(rect)
+    and rect.corners().all(corner => clears_point(line, corner, margin))
+    and [line.from, line.to].all(end => (rect.nearest_to(end) - end).length() >= margin)
+}
+
 fn Line.has_on_one_side(self, points: [Point]) -> Bool {
   points.all(point => @side_of(point) > 0) or points.all(point => @side_of(point) < 0)
 }

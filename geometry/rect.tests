@@ -98,3 +98,33 @@ test "rounding doesn't part lines that overlap" {
 
   expect not Line { from: a, to: d }.avoids(Line { from: b, to: c })
 }
+
+fn GridLine.samples(self) -> List<Point> {
+  @points(60).map(((x, y)) => vec2(F64(x), F64(y)) * (1.0 / 60.0))
+}
+
+// Each point of a line is within 0.05 of a sample.
+fn expect_distance(is_clear_by: fn(F64) -> Bool, ours: [Point], theirs: [Point]) {
+  var least = F64.infinity()
+  for a in ours {
+    for b in theirs { least = min(least, (a - b).length()) }
+  }
+
+  expect not is_clear_by(least + 1e-9)
+  expect least <= 0.1 or is_clear_by(least - 0.1)
+}
+
+test "a line clears a point, a line or a rectangle by the least distance between them" (
+  line: GridLine,
+  other: GridLine,
+  shape: GridRect,
+) {
+  (ours, point, rect) = (line.samples(), point_at(other.from), shape.rect())
+  expect_distance(margin => clears_point(line.line(), point, margin), ours, [point])
+  expect_distance(margin => clears_line(line.line(), other.line(), margin), ours, other.samples())
+  expect_distance(
+    margin => clears_rect(line.line(), rect, margin),
+    ours,
+    ours.map(each => rect.nearest_to(each)),
+  )
+}

@@ -153,6 +153,25 @@ fn expect_right_place(
   }
 }
 
+fn margin_of(diagram: Diagram, subject: Subject, box: Rect) -> F64 {
+  eighth = min(box.width, box.height) / 8.0
+  if subject is :name(_) { return eighth }
+  label = home_of(diagram, subject)?.label else panic("a count that's placed can be seen")
+  min(eighth, label.room / 2.0)
+}
+
+// Whether a caption's line keeps its margin from another's box and line.
+fn keeps_margin(diagram: Diagram, caption: Caption, other: Caption, rounding: F64) -> Bool {
+  :callout(box, line) = caption.placement else return true
+  other_box = box_of(other) else return true
+  margin = margin_of(diagram, caption.subject, box)
+  if distances.to_edge(line, other_box) < margin - rounding { return false }
+
+  :callout(_, other_line) = other.placement else return true
+  distances.to_line(line, other_line)
+    >= min(margin, margin_of(diagram, other.subject, other_box)) - rounding
+}
+
 fn expect_shrunk_from(diagram: Diagram, full: Diagram, canvas: Canvas, rounding: F64) {
   share = (diagram.area_per_item / full.area_per_item).sqrt()
   expect [1.0, 0.95, 0.9, 0.85, 0.8, 0.75, 0.7].any(step => share.is_near(step, 1e-12))
@@ -180,7 +199,12 @@ pub fn expect_caption_rules(result: Captioned, sizes: Map<Subject, Extent>, canv
   rounding = 1e-14 * max(canvas.width, canvas.height)
   expect result.captions.map(caption => caption.subject) == sizes.keys()
   expect_no_collisions(result.captions, canvas, rounding)
-  for caption in result.captions { expect_right_place(result.diagram, sizes, caption, rounding) }
+  for i, caption in result.captions {
+    expect_right_place(result.diagram, sizes, caption, rounding)
+    for j, other in result.captions {
+      expect i == j or keeps_margin(result.diagram, caption, other, rounding)
+    }
+  }
 }
 
 pub fn random_counts(edit rng: random.Rng, sets: SetCount) -> List<Int> {
