@@ -25,6 +25,7 @@ data Search {
   page: read Page,
   request: read Request,
   target: Disc,
+  margin: F64,
   // Where the box's left and top can be, for it to be on the canvas.
   lefts: Span,
   tops: Span,
@@ -32,21 +33,22 @@ data Search {
   rounding: F64,
 }
 
-pub fn find_callout(page: Page, request: Request) -> Mark? {
+pub fn find_callout(page: Page, request: Request) -> (Rect, Line)? {
   target = try page.scene.target_of(request.owner)
   (canvas, size) = (page.scene.canvas, request.size)
-  if not canvas.holds(size.at(canvas.padding, canvas.padding)) { return none }
+  in_corner = size.at(canvas.padding, canvas.padding)
+  if not canvas.holds(in_corner) { return none }
 
+  margin = page.scene.margin_for(request.owner, in_corner)
   rounding = rounding_share * max(canvas.width, canvas.height)
   lefts = starts_of(size.width + rounding, canvas.width, canvas.padding)
   tops = starts_of(size.height + rounding, canvas.height, canvas.padding)
-  tight = Search { page, request, target, lefts, tops, gap: rounding, rounding }
+  tight = Search { page, request, target, margin, lefts, tops, gap: rounding, rounding }
   (box, line) = try tight.shortest(F64.infinity())
 
   side = min(size.width, size.height)
   roomy = Search { ..tight, gap: rounding + gap_share * side }
-  best = roomy.shortest(line.length() + detour_share * side) else (box, line)
-  Mark { box: best.0, line: best.1 }
+  roomy.shortest(line.length() + detour_share * side) else (box, line)
 }
 
 fn starts_of(length: F64, side: F64, padding: F64) -> Span {
@@ -55,6 +57,7 @@ fn starts_of(length: F64, side: F64, padding: F64) -> Span {
 
 fn Span.has(self, at: F64) -> Bool { @low <= at <= @high }
 fn Span.nearest_to(self, at: F64) -> F64 { max(@low, min(at, @high)) }
+fn Span.widened(self, extra: F64) -> Span { Span { low: @low - extra, high: @high + extra } }
 
 // Returns points that are evenly spaced between the ends.
 fn Span.stops(self) -> List<F64> {
@@ -95,16 +98,16 @@ fn Search.shortest(self, limit: F64) -> (Rect, Line)? {
 // way.
 fn Search.rows(self) -> List<F64> {
   height = @request.size.height
-  margin = @gap + @rounding
+  space = @gap + @rounding
   var tops: List<F64> = [@target.center.y - height / 2.0, @tops.low, @tops.high]
   for disc in @page.scene.discs {
-    reach = disc.radius + margin
+    reach = disc.radius + space
     tops.extend([disc.center.y - reach - height, disc.center.y + reach])
   }
 
   for _, mark in @page.marks {
     if mark.line is not none {
-      tops.extend([mark.box.top - margin - height, mark.box.bottom() + margin])
+      tops.extend([mark.box.top - space - height, mark.box.bottom() + space])
     }
   }
 
@@ -141,16 +144,16 @@ fn Search.taken_spans(self, top: F64) -> List<Span> {
     }
   }
 
-  band = Span { low: top - @gap, high: top + @request.size.height + @gap }
+  row = Span { low: top, high: top + @request.size.height }
+  band = row.widened(@gap)
   for _, mark in @page.marks {
     line = mark.line else continue
     if mark.box.top < band.high and band.low < mark.box.bottom() {
       spans.push(Span { low: mark.box.left - @gap, high: mark.box.right() + @gap })
     }
 
-    if part_between(line, band) is some(part) {
-      spans.push(Span { low: part.low - @gap, high: part.high + @gap })
-    }
+    space = max(@gap, mark.margin + @rounding)
+    if part_between(line, row.widened(space)) is some(part) { spans.push(part.widened(space)) }
   }
 
   spans
@@ -211,8 +214,9 @@ fn Search.line_from(self, from: Point) -> Line? {
 
 // A line also keeps off the other regions' label points, where their own lines may have to end.
 fn Search.allows(self, box: Rect, line: Line) -> Bool {
-  @page.allows(@request, Mark { box, line }) and @page.scene.labels.all((_, label) => {
-    (point, side) = (vec2(label.x, label.y), min(label.room, 2.0 * @gap))
-    point == line.to or line.misses(Extent { width: side, height: side }.around(point))
-  })
+  @page.allows(@request, Mark { box, line, margin: @margin })
+    and @page.scene.labels.all((_, label) => {
+      (point, side) = (vec2(label.x, label.y), min(label.room, 2.0 * @gap))
+      point == line.to or line.misses(Extent { width: side, height: side }.around(point))
+    })
 }

@@ -6,9 +6,9 @@ import ../layout/canvas { Canvas, Picture }
 import ../report { Drawn }
 import ./callout { find_callout }
 import ./inside { inside_boxes }
-import ./page { Mark, Page, Scene }
+import ./page { Page, Scene }
 import ./request { Request, Subject }
-import ./rules { are_right, is_subject_of, is_true_to, keeps_size, never_collide }
+import ./rules { are_right, is_subject_of, is_true_to, keep_margins, keeps_size, never_collide }
 
 pub type Reason =
   // The caption is the count of a region that's missing.
@@ -88,15 +88,15 @@ fn place(take scene: Scene, requests: [Request]) -> Page {
   for at, box in inside_boxes(page.scene, requests) {
     invariant identical(page.scene, old scene) and page.is_true_to(requests)
 
-    page.add_if_allowed(at, requests[at], Mark { box, line: none })
+    page.add_if_allowed(at, requests[at], box, none)
   }
 
   waiting = List
     .filled_by(requests.size, at => at)
     .filter(at => not page.marks.has(at) and not is_hidden(page.scene, requests[at]))
   for at in waiting.sorted_by(at => priority_of(requests[at].subject)) {
-    if find_callout(page, requests[at]) is some(mark) {
-      page.add_if_allowed(at, requests[at], mark)
+    if find_callout(page, requests[at]) is some((box, line)) {
+      page.add_if_allowed(at, requests[at], box, line)
     }
   }
 
@@ -128,6 +128,13 @@ fn captions_on(page: Page, requests: [Request]) -> List<Caption> {
           is_true_to(caption.placement, requests[i].owner, page.scene.discs, drawn)
         }
       }
+    }
+  }
+
+  claim every drawn: Map<Members, Drawn> {
+    if page.is_true_to(requests)
+        and every request in requests { page.scene.has_label_from(drawn, request.owner) } {
+      keep_margins(result, requests, drawn)
     }
   }
 

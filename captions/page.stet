@@ -4,7 +4,7 @@
 import vectors { vec2 }
 import ../counting/sets { Members, Sets }
 import ../geometry/disc { Disc, is_on_rim }
-import ../geometry/rect { Line, Rect, is_inside, is_outside }
+import ../geometry/rect { Line, Rect, clears_line, clears_rect, is_inside, is_outside }
 import ../layout/canvas { Canvas }
 import ../report { Drawn, Label }
 import ./request { Owner, Request }
@@ -65,8 +65,17 @@ pub fn Scene.target_of(self, owner: Owner) -> Disc? {
   }
 }
 
-// A caption that's placed. It's a callout if it has a line.
-pub data Mark { box: Rect, line: Line? }
+// Returns how far the line from a box has to stay from what's around it. A count's line has to get
+// into its region, so its margin is less if that's narrow.
+pub fn Scene.margin_for(self, owner: Owner, box: Rect) -> F64 {
+  most = min(box.width, box.height) / 8.0
+  :region(members) = owner else return most
+  label = @labels.get(members) else return most
+  min(most, label.room / 2.0)
+}
+
+// A caption that's placed. It's a callout if it has a line, and the margin is that line's.
+pub data Mark { box: Rect, line: Line?, margin: F64 }
 
 pub fn Scene.is_true_to(self, request: Request, mark: Mark) -> Bool {
   if mark.box.width != request.size.width or mark.box.height != request.size.height { return false }
@@ -86,28 +95,42 @@ pub fn Mark.is_clear_of(self, other: Mark) -> Bool {
     and not (@line is some(line) and other.line is some(other_line) and not line.avoids(other_line))
 }
 
+pub fn Mark.keeps_margin_from(self, other: Mark) -> Bool {
+  line = @line else return true
+  if not clears_rect(line, other.box, @margin) { return false }
+  other_line = other.line else return true
+  clears_line(line, other_line, min(@margin, other.margin))
+}
+
 // Each mark is under the position of its request.
 pub type Page { pub readonly scene: Scene, pub readonly marks: Map<Int, Mark> }
   claim every _, mark in @marks { @scene.canvas.holds(mark.box) and mark.line_misses(mark.box) }
   claim every i, mark in @marks {
-    every j, other in @marks { i == j or mark.is_clear_of(other) }
+    every j, other in @marks {
+      i == j or (mark.is_clear_of(other) and mark.keeps_margin_from(other))
+    }
   }
 
 pub fn Page.new(take scene: Scene) -> Page { Page { scene, marks: Map() } }
 
 pub spec fn Page.is_true_to(self, requests: [Request]) -> Bool {
   every at, mark in @marks {
-    0 <= at < requests.size and @scene.is_true_to(requests[at], mark)
+    0 <= at < requests.size
+      and @scene.is_true_to(requests[at], mark)
+      and identical(mark.margin, @scene.margin_for(requests[at].owner, mark.box))
   }
 }
 
+// Most places that are tried collide outright, which is quicker to see, so that's tested first.
 pub fn Page.allows(self, request: Request, mark: Mark) -> Bool {
   @scene.canvas.holds(mark.box)
     and mark.line_misses(mark.box)
     and @marks.all((_, other) => mark.is_clear_of(other))
+    and @marks.all((_, other) => mark.keeps_margin_from(other) and other.keeps_margin_from(mark))
     and @scene.is_true_to(request, mark)
 }
 
-pub fn Page.add_if_allowed(edit self, at: Int, request: Request, mark: Mark) {
+pub fn Page.add_if_allowed(edit self, at: Int, request: Request, box: Rect, line: Line?) {
+  mark = Mark { box, line, margin: @scene.margin_for(request.owner, box) }
   if @allows(request, mark) { @marks[at] = mark }
 }
