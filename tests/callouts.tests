@@ -1,10 +1,12 @@
 // Tries examples in which a callout could be mistaken for what's around it.
 
+import vectors { vec2 }
 import venn { Captioned, Options, Sets }
 import ./audiences { with_ordinary_captions }
 import ./caption_rules { box_of }
 import ./captions { page }
 import ./distances
+import ./rules { sets_with }
 
 fn placed_count(result: Captioned) -> Int { result.captions.filter_map(box_of).size }
 
@@ -30,6 +32,23 @@ test "the lines to nested sets are apart, from each other and from the other box
       }
 
       expect box_of(other) is some(box) and distances.to_edge(line, box) >= 2.0 - 1e-9
+    }
+  }
+}
+
+test "no line strikes through the label point of a region that's drawn though empty" {
+  // b and c have 1,000 items of their own, and the 10 of a.
+  result = with_ordinary_captions(sets_with([0, 0, 1000, 0, 1000, 0, 0, 10]), page)
+  regions = result.diagram.regions
+  expect placed_count(result) == 6
+  expect regions.any(
+    region => region.sets == ["b", "c"] and region.wanted == 0 and region.label is not none
+  )
+  for caption in result.captions {
+    :callout(_, line) = caption.placement else continue
+    for region in regions.filter(region => caption.subject != :count(region.sets, region.wanted)) {
+      label = region.label else continue
+      expect distances.to_point(line, vec2(label.x, label.y)) >= 2.0 - 1e-9
     }
   }
 }
