@@ -13,7 +13,8 @@ import vectors { vec2 }
 import ./captions/caption
 import ./captions/request
 import ./captions/rules {
-  can_be_asked_for, is_subject_of, is_true_to, keeps_margin, keeps_size, never_collide,
+  can_be_asked_for, is_subject_of, is_true_to, keeps_margin, keeps_off_labels, keeps_size,
+  never_collide,
 }
 import ./counting/sets as counting
 import ./geometry/disc { Disc }
@@ -250,6 +251,17 @@ pub fn lay_out_with_captions(
             and is_subject_of(other.subject, other_owner, sets)
             and keeps_margin(each.placement, owner, other.placement, other_owner, drawn)
         }
+      }
+    }
+  }
+
+  // Every line keeps off the other regions' label points.
+  claim if succeeds {
+    discs = discs_of(result.diagram.circles)
+    drawn = report.measure(discs, result.diagram.area_per_item, options.min_width_on(canvas))
+    every each in result.captions {
+      any owner: request.Owner {
+        is_subject_of(each.subject, owner, sets) and keeps_off_labels(each.placement, owner, drawn)
       }
     }
   }

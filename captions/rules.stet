@@ -1,8 +1,11 @@
 // Says what it means for captions to be right, for the claims about them.
 
+import vectors { vec2 }
 import ../counting/sets { Members, Sets }
 import ../geometry/disc { Disc, is_on_rim }
-import ../geometry/rect { Extent, Line, Rect, clears_line, clears_rect, is_inside, is_outside }
+import ../geometry/rect {
+  Extent, Line, Rect, clears_line, clears_point, clears_rect, is_inside, is_outside,
+}
 import ../layout/canvas { Canvas }
 import ../report { Drawn }
 import ./caption { Caption, Placement }
@@ -40,6 +43,7 @@ pub spec fn are_right(
       caption.subject == requests[i].subject
         and keeps_size(caption.placement, requests[i].size)
         and is_true_to(caption.placement, requests[i].owner, discs, drawn)
+        and keeps_off_labels(caption.placement, requests[i].owner, drawn)
     }
 }
 
@@ -123,6 +127,25 @@ pub spec fn keeps_margin(
     :callout(other_box, other_line) => clears_rect(line, other_box, margin)
       and clears_line(line, other_line, min(margin, margin_of(other_box, other_owner, drawn)))
     :left_out(_) => true
+  }
+}
+
+// From every other region's label point, whether or not it has items, a line stays away by its
+// margin or half that point's room, whichever is less.
+pub spec fn keeps_off_labels(
+  placement: Placement,
+  owner: Owner,
+  drawn: Map<Members, Drawn>,
+) -> Bool {
+  :callout(box, line) = placement else return true
+  every members, shown in drawn {
+    if shown.label is some(label) and not (owner is :region(own) and own == members) {
+      clears_point(
+        line,
+        vec2(label.x, label.y),
+        min(margin_of(box, owner, drawn), label.room / 2.0),
+      )
+    }
   }
 }
 

@@ -172,6 +172,16 @@ fn keeps_margin(diagram: Diagram, caption: Caption, other: Caption, rounding: F6
     >= min(margin, margin_of(diagram, other.subject, other_box)) - rounding
 }
 
+fn keeps_off_labels(diagram: Diagram, caption: Caption, rounding: F64) -> Bool {
+  :callout(box, line) = caption.placement else return true
+  margin = margin_of(diagram, caption.subject, box)
+  diagram.regions.all(region => {
+    label = region.label else return true
+    distances.to_point(line, vec2(label.x, label.y)) >= min(margin, label.room / 2.0) - rounding
+      or caption.subject == :count(region.sets, region.wanted)
+  })
+}
+
 fn expect_shrunk_from(diagram: Diagram, full: Diagram, canvas: Canvas, rounding: F64) {
   share = (diagram.area_per_item / full.area_per_item).sqrt()
   expect [1.0, 0.95, 0.9, 0.85, 0.8, 0.75, 0.7].any(step => share.is_near(step, 1e-12))
@@ -201,6 +211,7 @@ pub fn expect_caption_rules(result: Captioned, sizes: Map<Subject, Extent>, canv
   expect_no_collisions(result.captions, canvas, rounding)
   for i, caption in result.captions {
     expect_right_place(result.diagram, sizes, caption, rounding)
+    expect keeps_off_labels(result.diagram, caption, rounding)
     for j, other in result.captions {
       expect i == j or keeps_margin(result.diagram, caption, other, rounding)
     }
