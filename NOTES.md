@@ -17,7 +17,7 @@ None.
 11. A caption never points at the wrong thing: an inside box is wholly in its own region, and a line ends in its own region or on its own rim.
 12. In diagrams that are drawn at the same scale, sets of the same size get circles of the same size, but for rounding.
 13. At a chosen scale, asking for captions never moves or resizes a circle.
-14. Every callout's line can be told from what's around it: it keeps the distances below from other lines and other captions' boxes.
+14. Every callout's line can be told from what's around it: it keeps the distances below from other lines, other captions' boxes and other regions' label points.
 
 ## Other rules
 - An overlap that isn't listed is empty.
@@ -49,8 +49,9 @@ None.
 - A count is inside, centered on its region's label point, if its box lies wholly in the region there.
 - If a set has items that are in no other set, its name is stacked directly above that region's count, provided that the rectangle around both fits in the same way. If the count was skipped, the name alone has to fit. If the pair doesn't fit, the count is tried alone, and the name is called out.
 - Any other caption is a callout: a box outside every circle, and a straight line from its edge to the region's label point or the set's rim. Lines may cross circles, and should be short.
-- A callout's box stands a quarter of its shorter side from circles and other callouts, unless that would make its line longer by twice that side. A name's line may be up to that side longer, to end away from other rims. Lines never touch another region's label point.
+- A callout's box stands a quarter of its shorter side from circles and other callouts, unless that would make its line longer by twice that side. A name's line may be up to that side longer, to end away from other rims.
 - A line's margin is an eighth of its box's shorter side, but for a count no more than half of its label point's room. A line stays its margin away from every other caption's box, and two lines stay apart by the smaller of their margins.
+- From every other region's label point, whether or not it has items, a line stays away by its margin or half that point's room, whichever is less. For a name's line, that's every region.
 - Those distances hold but for rounding, at a chosen scale too. A caption for which no such place is found has "no room".
 - Names get room for callouts first, in the sets' order, and then counts, largest first, with ties in the regions' order.
 - A count whose region is missing is left out with "can't be seen". Any other caption that isn't placed has "no room".

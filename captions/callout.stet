@@ -1,9 +1,8 @@
 // Finds the place for a callout whose line is shortest. It tries rows across the canvas, nearest
 // first. In each it works out just where the box is clear, so it finds room that's a tight fit.
 
-import vectors { vec2 }
 import ../geometry/disc { Disc, Point }
-import ../geometry/rect { Extent, Line, Rect }
+import ../geometry/rect { Line, Rect }
 import ./page { Mark, Page }
 import ./request { Request }
 
@@ -212,11 +211,6 @@ fn Search.line_from(self, from: Point) -> Line? {
   Line { from, to: @target.center + outward * @target.radius }
 }
 
-// A line also keeps off the other regions' label points, where their own lines may have to end.
 fn Search.allows(self, box: Rect, line: Line) -> Bool {
   @page.allows(@request, Mark { box, line, margin: @margin })
-    and @page.scene.labels.all((_, label) => {
-      (point, side) = (vec2(label.x, label.y), min(label.room, 2.0 * @gap))
-      point == line.to or line.misses(Extent { width: side, height: side }.around(point))
-    })
 }

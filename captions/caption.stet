@@ -8,7 +8,9 @@ import ./callout { find_callout }
 import ./inside { inside_boxes }
 import ./page { Page, Scene }
 import ./request { Request, Subject }
-import ./rules { are_right, is_subject_of, is_true_to, keep_margins, keeps_size, never_collide }
+import ./rules {
+  are_right, is_subject_of, is_true_to, keep_margins, keeps_off_labels, keeps_size, never_collide,
+}
 
 pub type Reason =
   // The caption is the count of a region that's missing.
@@ -131,10 +133,10 @@ fn captions_on(page: Page, requests: [Request]) -> List<Caption> {
     }
   }
 
-  claim every drawn: Map<Members, Drawn> {
-    if page.is_true_to(requests)
-        and every request in requests { page.scene.has_label_from(drawn, request.owner) } {
-      keep_margins(result, requests, drawn)
+  claim if page.is_true_to(requests)
+      and every request in requests { page.scene.has_label_from(page.scene.drawn, request.owner) } {
+    keep_margins(result, requests, page.scene.drawn) and every i, caption in result {
+      keeps_off_labels(caption.placement, requests[i].owner, page.scene.drawn)
     }
   }
 

@@ -4,13 +4,22 @@
 import vectors { vec2 }
 import ../counting/sets { Members, Sets }
 import ../geometry/disc { Disc, is_on_rim }
-import ../geometry/rect { Line, Rect, clears_line, clears_rect, is_inside, is_outside }
+import ../geometry/rect {
+  Line, Rect, clears_line, clears_point, clears_rect, is_inside, is_outside,
+}
 import ../layout/canvas { Canvas }
 import ../report { Drawn, Label }
 import ./request { Owner, Request }
 
-// A picture without its captions. It has the label of each region that has items and can be seen.
-pub data Scene { canvas: Canvas, discs: List<Disc>, labels: Map<Members, Label> }
+// A picture without its captions.
+pub data Scene {
+  canvas: Canvas,
+  discs: List<Disc>,
+  // Every region that's drawn, even if it's empty.
+  drawn: Map<Members, Drawn>,
+  // The label of each region that can have a caption, since it has items and can be seen.
+  labels: Map<Members, Label>,
+}
 
 pub fn Scene.new(
   sets: Sets,
@@ -19,6 +28,7 @@ pub fn Scene.new(
   drawn: Map<Members, Drawn>,
 ) -> Scene {
   claim identical(result.canvas, canvas) and identical(result.discs, old discs)
+  claim identical(result.drawn, drawn)
   claim every members, _ in sets.counts {
     identical(result.labels.get(members), drawn.get(members)?.label)
   }
@@ -33,7 +43,7 @@ pub fn Scene.new(
     if sets.counts.has(members) and shown.label is some(label) { labels[members] = label }
   }
 
-  Scene { canvas, discs, labels }
+  Scene { canvas, discs, drawn, labels }
 }
 
 pub spec fn Scene.has_label_from(self, drawn: Map<Members, Drawn>, owner: Owner) -> Bool {
@@ -84,6 +94,16 @@ pub fn Scene.is_true_to(self, request: Request, mark: Mark) -> Bool {
   mark.box.has_on_edge(line.from)
     and is_on_rim(line.to, target)
     and @discs.all(disc => is_outside(mark.box, disc))
+    and @is_off_other_labels(request.owner, line, mark.margin)
+}
+
+// A region's own line may have to end at its label point, and a caller may mark an empty one there.
+fn Scene.is_off_other_labels(self, owner: Owner, line: Line, margin: F64) -> Bool {
+  @drawn.all((members, shown) => {
+    label = shown.label else return true
+    clears_point(line, vec2(label.x, label.y), min(margin, label.room / 2.0))
+      or (owner is :region(own) and own == members)
+  })
 }
 
 pub fn Mark.line_misses(self, box: Rect) -> Bool { @line?.misses(box) else true }
