@@ -4,7 +4,7 @@ import vectors { vec2 }
 import venn { Captioned, Options, Sets }
 import ./audiences { with_ordinary_captions }
 import ./caption_rules { box_of }
-import ./captions { page }
+import ./captions { page, screen }
 import ./distances
 import ./rules { sets_with }
 
@@ -50,5 +50,22 @@ test "no line strikes through the label point of a region that's drawn though em
       label = region.label else continue
       expect distances.to_point(line, vec2(label.x, label.y)) >= 2.0 - 1e-9
     }
+  }
+}
+
+test "a name beside two circles has a line that can be seen" {
+  sets = Sets.from_counts([
+    (["a"], 70),
+    (["b"], 30_000),
+    (["c"], 100),
+    (["a", "b"], 10),
+    (["b", "c"], 20),
+  ])
+  result = with_ordinary_captions(sets, screen)
+  expect placed_count(result) == 8
+  set = each(0, 2)
+  :callout(box, line) = result.captions[set].placement else panic("it's too large to be inside")
+  for other, circle in result.diagram.circles {
+    expect other == set or max(line.length(), distances.box_to_circle(box, circle)) >= 4.0 - 1e-9
   }
 }

@@ -1,7 +1,7 @@
-// Measures how far a line is from things, with geometry that shares no code with the package's.
+// Measures how far apart shapes are, with geometry that shares no code with the package's.
 
 import vectors { Vec2, vec2 }
-import venn { Line, Rect }
+import venn { Circle, Line, Rect }
 
 pub fn cross(a: Line, b: Line) -> Bool {
   (along_a, along_b, apart) = (a.to - a.from, b.to - b.from, b.from - a.from)
@@ -42,4 +42,11 @@ pub fn to_edge(line: Line, box: Rect) -> F64 {
   }
 
   least
+}
+
+// It's negative if they overlap.
+pub fn box_to_circle(box: Rect, circle: Circle) -> F64 {
+  dx = max(box.left - circle.x, circle.x - (box.left + box.width))
+  dy = max(box.top - circle.y, circle.y - (box.top + box.height))
+  max(dx, 0.0).hypot(max(dy, 0.0)) - circle.radius
 }
