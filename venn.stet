@@ -14,7 +14,7 @@ import ./captions/caption
 import ./captions/request
 import ./captions/rules {
   can_be_asked_for, is_subject_of, is_true_to, keeps_margin, keeps_off_labels, keeps_size,
-  never_collide,
+  never_collide, shows_which_set,
 }
 import ./counting/sets as counting
 import ./geometry/disc { Disc }
@@ -255,13 +255,16 @@ pub fn lay_out_with_captions(
     }
   }
 
-  // Every line keeps off the other regions' label points.
+  // Every line keeps off the other regions' label points, and a name that's beside another set's
+  // circle has a line that can be seen.
   claim if succeeds {
     discs = discs_of(result.diagram.circles)
     drawn = report.measure(discs, result.diagram.area_per_item, options.min_width_on(canvas))
     every each in result.captions {
       any owner: request.Owner {
-        is_subject_of(each.subject, owner, sets) and keeps_off_labels(each.placement, owner, drawn)
+        is_subject_of(each.subject, owner, sets)
+          and keeps_off_labels(each.placement, owner, drawn)
+          and shows_which_set(each.placement, owner, discs)
       }
     }
   }

@@ -4,7 +4,7 @@ import vectors { vec2 }
 import ../counting/sets { Members, Sets }
 import ../geometry/disc { Disc, is_on_rim }
 import ../geometry/rect {
-  Extent, Line, Rect, clears_line, clears_point, clears_rect, is_inside, is_outside,
+  Extent, Line, Rect, clears_disc, clears_line, clears_point, clears_rect, is_inside, is_outside,
 }
 import ../layout/canvas { Canvas }
 import ../report { Drawn }
@@ -44,6 +44,7 @@ pub spec fn are_right(
         and keeps_size(caption.placement, requests[i].size)
         and is_true_to(caption.placement, requests[i].owner, discs, drawn)
         and keeps_off_labels(caption.placement, requests[i].owner, drawn)
+        and shows_which_set(caption.placement, requests[i].owner, discs)
     }
 }
 
@@ -155,6 +156,17 @@ spec fn margin_of(box: Rect, owner: Owner, drawn: Map<Members, Drawn>) -> F64 {
     min(eighth, label.room / 2.0)
   } else {
     eighth
+  }
+}
+
+// If a name's box is nearer to another set's circle than a quarter of its shorter side, its line is
+// at least that long.
+pub spec fn shows_which_set(placement: Placement, owner: Owner, discs: [Disc]) -> Bool {
+  :callout(box, line) = placement else return true
+  :set(own) = owner else return true
+  quarter = min(box.width, box.height) / 4.0
+  every set, disc in discs {
+    set == own or clears_disc(box, disc, quarter) or line.length() >= quarter
   }
 }
 

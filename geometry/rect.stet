@@ -83,7 +83,7 @@ pub fn Line.avoids(self, other: Line) -> Bool {
     or other.has_on_one_side([@from, @to])
 }
 
-// These three aren't methods either, so that they stay private to the package.
+// These four aren't methods either, so that they stay private to the package.
 pub fn clears_point(line: Line, point: Point, margin: F64) -> Bool {
   (along, toward) = (line.to - line.from, point - line.from)
   (reach, whole) = (along.dot(toward), along.length_squared())
@@ -104,6 +104,10 @@ pub fn clears_rect(line: Line, rect: Rect, margin: F64) -> Bool {
   line.misses(rect)
     and rect.corners().all(corner => clears_point(line, corner, margin))
     and [line.from, line.to].all(end => (rect.nearest_to(end) - end).length() >= margin)
+}
+
+pub fn clears_disc(rect: Rect, disc: Disc, margin: F64) -> Bool {
+  is_outside(rect, Disc { ..disc, radius: disc.radius + margin })
 }
 
 fn Line.has_on_one_side(self, points: [Point]) -> Bool {

@@ -149,6 +149,12 @@ fn expect_right_place(
     :name(name) => {
       circle = diagram.circles.first_where(circle => circle.name == name) else panic("unknown set")
       expect (line.to.x - circle.x).hypot(line.to.y - circle.y).is_near(circle.radius, rounding)
+
+      quarter = min(box.width, box.height) / 4.0 - rounding
+      expect (line.to - line.from).length() >= quarter
+        or diagram.circles.all(
+          other => other.name == name or distances.box_to_circle(box, other) >= quarter
+        )
     }
   }
 }
