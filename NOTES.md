@@ -18,6 +18,7 @@ None.
 12. In diagrams that are drawn at the same scale, sets of the same size get circles of the same size, but for rounding.
 13. At a chosen scale, asking for captions never moves or resizes a circle.
 14. Every callout's line can be told from what's around it: it keeps the distances below from other lines, other captions' boxes and other regions' label points.
+15. A name that's called out right beside another set's circle has a line that can be seen.
 
 ## Other rules
 - An overlap that isn't listed is empty.
@@ -52,6 +53,7 @@ None.
 - A callout's box stands a quarter of its shorter side from circles and other callouts, unless that would make its line longer by twice that side. A name's line may be up to that side longer, to end away from other rims.
 - A line's margin is an eighth of its box's shorter side, but for a count no more than half of its label point's room. A line stays its margin away from every other caption's box, and two lines stay apart by the smaller of their margins.
 - From every other region's label point, whether or not it has items, a line stays away by its margin or half that point's room, whichever is less. For a name's line, that's every region.
+- If a called-out name's box is nearer to another set's circle than a quarter of the box's shorter side, its line is at least that quarter long. That includes the circle of an equal set, or of an empty one.
 - Those distances hold but for rounding, at a chosen scale too. A caption for which no such place is found has "no room".
 - Names get room for callouts first, in the sets' order, and then counts, largest first, with ties in the regions' order.
 - A count whose region is missing is left out with "can't be seen". Any other caption that isn't placed has "no room".

@@ -10,6 +10,7 @@ import ./page { Page, Scene }
 import ./request { Request, Subject }
 import ./rules {
   are_right, is_subject_of, is_true_to, keep_margins, keeps_off_labels, keeps_size, never_collide,
+  shows_which_set,
 }
 
 pub type Reason =
@@ -121,6 +122,12 @@ fn captions_on(page: Page, requests: [Request]) -> List<Caption> {
 
   claim if page.is_true_to(requests) {
     every i, caption in result { keeps_size(caption.placement, requests[i].size) }
+  }
+
+  claim if page.is_true_to(requests) {
+    every i, caption in result {
+      shows_which_set(caption.placement, requests[i].owner, page.scene.discs)
+    }
   }
 
   claim every drawn: Map<Members, Drawn> {

@@ -5,7 +5,7 @@ import vectors { vec2 }
 import ../counting/sets { Members, Sets }
 import ../geometry/disc { Disc, is_on_rim }
 import ../geometry/rect {
-  Line, Rect, clears_line, clears_point, clears_rect, is_inside, is_outside,
+  Line, Rect, clears_disc, clears_line, clears_point, clears_rect, is_inside, is_outside,
 }
 import ../layout/canvas { Canvas }
 import ../report { Drawn, Label }
@@ -95,6 +95,19 @@ pub fn Scene.is_true_to(self, request: Request, mark: Mark) -> Bool {
     and is_on_rim(line.to, target)
     and @discs.all(disc => is_outside(mark.box, disc))
     and @is_off_other_labels(request.owner, line, mark.margin)
+    and not (request.owner is :set(set) and @could_name_another(set, mark.box, line))
+}
+
+// Whether a name is right beside another set's circle, with a line that's too short to see.
+fn Scene.could_name_another(self, own: Size, box: Rect, line: Line) -> Bool {
+  visible = min(box.width, box.height) / 4.0
+  if line.length() >= visible { return false }
+
+  for set, disc in @discs {
+    if set != own and not clears_disc(box, disc, visible) { return true }
+  }
+
+  false
 }
 
 // A region's own line may have to end at its label point, and a caller may mark an empty one there.
