@@ -1,7 +1,7 @@
 // Tries examples in which a callout could be mistaken for what's around it.
 
 import vectors { vec2 }
-import venn { Captioned, Options, Sets }
+import venn { Canvas, Captioned, Options, Sets }
 import ./audiences { with_ordinary_captions }
 import ./caption_rules { box_of }
 import ./captions { page, screen }
@@ -68,4 +68,20 @@ test "a name beside two circles has a line that can be seen" {
   for other, circle in result.diagram.circles {
     expect other == set or max(line.length(), distances.box_to_circle(box, circle)) >= 4.0 - 1e-9
   }
+}
+
+test "a box gets its gap from the circles, even if only a small pocket has room for that" {
+  sets = Sets.from_counts([
+    (["a"], 243),
+    (["b"], 328),
+    (["c"], 1330),
+    (["a", "b"], 22),
+    (["a", "c"], 90),
+    (["b", "c"], 122),
+    (["a", "b", "c"], 9),
+  ])
+  result = with_ordinary_captions(sets, Canvas { width: 400.0, height: 400.0, padding: 10.0 })
+  expect placed_count(result) == 10 and result.captions[6].subject == :count(["a", "b"], 13)
+  box = box_of(result.captions[6]) else panic("they're all placed")
+  for circle in result.diagram.circles { expect distances.box_to_circle(box, circle) >= 4.0 - 1e-9 }
 }
