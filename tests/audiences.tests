@@ -7,7 +7,7 @@ import ./rules { SetCount, sets_with }
 
 // Each channel reaches 3% to 50% of 1,000 to 100,000 people. Half of them are keener than that on
 // every channel, and half are less keen, by up to 80%, so the channels overlap more than by chance.
-fn audience(edit rng: random.Rng, channels: SetCount) -> Sets {
+pub fn audience(edit rng: random.Rng, channels: SetCount) -> Sets {
   people = 10.0.pow(3.0 + 2.0 * rng.float())
   keenness = 0.8 * rng.float()
   reaches = List.filled_by(channels, _ => 0.5 * 0.06.pow(rng.float()))

@@ -26,7 +26,7 @@ fn clearance(diagram: Diagram, sets: [Text], box: Rect) -> F64 {
 }
 
 // Clips the line to the box, less a margin, and says whether any of it is left.
-fn passes_through(line: Line, box: Rect, margin: F64) -> Bool {
+pub fn passes_through(line: Line, box: Rect, margin: F64) -> Bool {
   var enters = 0.0, leaves = 1.0
   for (from, to, start, size) in [
     (line.from.x, line.to.x, box.left, box.width),
@@ -167,7 +167,7 @@ fn margin_of(diagram: Diagram, subject: Subject, box: Rect) -> F64 {
 }
 
 // Whether a caption's line keeps its margin from another's box and line.
-fn keeps_margin(diagram: Diagram, caption: Caption, other: Caption, rounding: F64) -> Bool {
+pub fn keeps_margin(diagram: Diagram, caption: Caption, other: Caption, rounding: F64) -> Bool {
   :callout(box, line) = caption.placement else return true
   other_box = box_of(other) else return true
   margin = margin_of(diagram, caption.subject, box)
@@ -178,7 +178,7 @@ fn keeps_margin(diagram: Diagram, caption: Caption, other: Caption, rounding: F6
     >= min(margin, margin_of(diagram, other.subject, other_box)) - rounding
 }
 
-fn keeps_off_labels(diagram: Diagram, caption: Caption, rounding: F64) -> Bool {
+pub fn keeps_off_labels(diagram: Diagram, caption: Caption, rounding: F64) -> Bool {
   :callout(box, line) = caption.placement else return true
   margin = margin_of(diagram, caption.subject, box)
   diagram.regions.all(region => {

@@ -50,3 +50,9 @@ pub fn box_to_circle(box: Rect, circle: Circle) -> F64 {
   dy = max(box.top - circle.y, circle.y - (box.top + box.height))
   max(dx, 0.0).hypot(max(dy, 0.0)) - circle.radius
 }
+
+pub fn box_to_box(a: Rect, b: Rect) -> F64 {
+  dx = max(a.left - (b.left + b.width), b.left - (a.left + a.width))
+  dy = max(a.top - (b.top + b.height), b.top - (a.top + a.height))
+  max(dx, 0.0).hypot(max(dy, 0.0))
+}
