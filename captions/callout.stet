@@ -9,6 +9,9 @@ import ./request { Request }
 // The canvas is cut into this many steps each way, for the places that are tried.
 const steps = 64
 
+// A second look at what's within a line's reach cuts that into this many.
+const close_steps = 256
+
 // A callout would like a gap around its box, which also lets its line be seen, and its line may be
 // longer by the detour to get one. Both are shares of the box's shorter side.
 const gap_share = 0.25
@@ -16,6 +19,8 @@ const detour_share = 2.0
 
 // This share of the canvas's longer side keeps rounding from making shapes that touch overlap.
 const rounding_share = 1e-14
+
+type StepCount = Size where it > 0
 
 // A stretch of one axis.
 data Span { low: F64, high: F64 }
@@ -28,6 +33,7 @@ data Search {
   // Where the box's left and top can be, for it to be on the canvas.
   lefts: Span,
   tops: Span,
+  step_count: StepCount = steps,
   gap: F64,
   rounding: F64,
 }
@@ -47,7 +53,18 @@ pub fn find_callout(page: Page, request: Request) -> (Rect, Line)? {
 
   side = min(size.width, size.height)
   roomy = Search { ..tight, gap: rounding + gap_share * side }
-  roomy.shortest(line.length() + detour_share * side) else (box, line)
+  longest = line.length() + detour_share * side
+
+  // The only room for a gap may be in a pocket that lies between two rows.
+  roomy.shortest(longest) else roomy.close_up(longest).shortest(longest) else (box, line)
+}
+
+// Returns a finer search, of just the places from which a line of this length could get there.
+fn Search.close_up(self, longest: F64) -> Search {
+  (center, size, reach) = (@target.center, @request.size, @target.radius + longest)
+  lefts = @lefts.part_within(center.x - reach - size.width, center.x + reach)
+  tops = @tops.part_within(center.y - reach - size.height, center.y + reach)
+  Search { ..self, lefts, tops, step_count: close_steps }
 }
 
 fn starts_of(length: F64, side: F64, padding: F64) -> Span {
@@ -58,26 +75,30 @@ fn Span.has(self, at: F64) -> Bool { @low <= at <= @high }
 fn Span.nearest_to(self, at: F64) -> F64 { max(@low, min(at, @high)) }
 fn Span.widened(self, extra: F64) -> Span { Span { low: @low - extra, high: @high + extra } }
 
-// Returns points that are evenly spaced between the ends.
-fn Span.stops(self) -> List<F64> {
-  List.filled_by(steps - 1, i => @low + (@high - @low) * F64(i + 1) / F64(steps))
+fn Span.part_within(self, low: F64, high: F64) -> Span {
+  Span { low: @nearest_to(low), high: @nearest_to(high) }
 }
 
-// Returns the callout whose line costs least, if that's under the limit.
+// Returns the points that cut it into this many equal steps.
+fn Span.stops(self, count: StepCount) -> List<F64> {
+  List.filled_by(count - 1, i => @low + (@high - @low) * F64(i + 1) / F64(count))
+}
+
+// Returns the callout whose line costs least, of those whose line is shorter than the limit.
 fn Search.shortest(self, limit: F64) -> (Rect, Line)? {
   size = @request.size
   centered = size.around(@target.center)
-  columns = @lefts.stops()
+  columns = @lefts.stops(@step_count)
   var best: (Rect, Line)? = none
-  var to_beat = limit
+  var to_beat = F64.infinity()
   for top in @rows() {
-    if @distance_to_row(top, @target.center) - @target.radius >= to_beat { break }
+    if @distance_to_row(top, @target.center) - @target.radius >= min(limit, to_beat) { break }
 
     for span in @free_spans(top) {
       ends: List<F64> = [span.nearest_to(centered.left), span.low, span.high]
       for left in ends + columns.filter(column => span.has(column)) {
         box = size.at(left, top)
-        line = @line_for(box, to_beat) else continue
+        line = @line_for(box, min(limit, to_beat)) else continue
         cost = @cost_of(line)
         if cost < to_beat {
           best = (box, line)
@@ -110,7 +131,7 @@ fn Search.rows(self) -> List<F64> {
     }
   }
 
-  (tops + @tops.stops())
+  (tops + @tops.stops(@step_count))
     .filter(top => @tops.has(top))
     .sorted_by(top => (top + height / 2.0 - @target.center.y).abs())
 }

@@ -85,3 +85,16 @@ test "a box gets its gap from the circles, even if only a small pocket has room 
   box = box_of(result.captions[6]) else panic("they're all placed")
   for circle in result.diagram.circles { expect distances.box_to_circle(box, circle) >= 4.0 - 1e-9 }
 }
+
+test "a name gets its gap, even if its line has to end near another rim" {
+  sets = Sets.from_counts([
+    (["a"], 40),
+    (["b"], 21_000),
+    (["c"], 60),
+    (["a", "b"], 10),
+    (["b", "c"], 20),
+  ])
+  result = with_ordinary_captions(sets, screen)
+  box = box_of(result.captions[each(0, 2)]) else panic("there's room for the names")
+  for circle in result.diagram.circles { expect distances.box_to_circle(box, circle) >= 4.0 - 1e-9 }
+}
