@@ -220,6 +220,7 @@ fn Search.line_for(self, box: Rect, limit: F64) -> Line? {
 
   var best: Line? = none
   for corner in box.corners() {
+    if corner == direct.from { continue }
     line = @line_from(corner) else continue
     if line.length() < (best?.length() else limit) and @allows(box, line) { best = line }
   }

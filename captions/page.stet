@@ -93,8 +93,8 @@ pub fn Scene.is_true_to(self, request: Request, mark: Mark) -> Bool {
   target = @target_of(request.owner) else return false
   mark.box.has_on_edge(line.from)
     and is_on_rim(line.to, target)
-    and @discs.all(disc => is_outside(mark.box, disc))
     and @is_off_other_labels(request.owner, line, mark.margin)
+    and @discs.all(disc => is_outside(mark.box, disc))
     and not (request.owner is :set(set) and @could_name_another(set, mark.box, line))
 }
 
@@ -154,13 +154,13 @@ pub spec fn Page.is_true_to(self, requests: [Request]) -> Bool {
   }
 }
 
-// Most places that are tried collide outright, which is quicker to see, so that's tested first.
+// The search tries many places that fail, so the margins, which take longest to test, come last.
 pub fn Page.allows(self, request: Request, mark: Mark) -> Bool {
   @scene.canvas.holds(mark.box)
     and mark.line_misses(mark.box)
     and @marks.all((_, other) => mark.is_clear_of(other))
-    and @marks.all((_, other) => mark.keeps_margin_from(other) and other.keeps_margin_from(mark))
     and @scene.is_true_to(request, mark)
+    and @marks.all((_, other) => mark.keeps_margin_from(other) and other.keeps_margin_from(mark))
 }
 
 pub fn Page.add_if_allowed(edit self, at: Int, request: Request, box: Rect, line: Line?) {
