@@ -9,8 +9,8 @@ import ./inside { inside_boxes }
 import ./page { Page, Scene }
 import ./request { Request, Subject }
 import ./rules {
-  are_right, is_subject_of, is_true_to, keep_margins, keeps_off_labels, keeps_size, never_collide,
-  shows_which_set,
+  are_right, is_subject_of, is_true_to, keep_margins, keeps_off_labels, keeps_size, margin_of,
+  never_collide, shows_which_set,
 }
 
 pub type Reason =
@@ -144,6 +144,15 @@ fn captions_on(page: Page, requests: [Request]) -> List<Caption> {
       and every request in requests { page.scene.has_label_from(page.scene.drawn, request.owner) } {
     keep_margins(result, requests, page.scene.drawn) and every i, caption in result {
       keeps_off_labels(caption.placement, requests[i].owner, page.scene.drawn)
+    }
+  }
+
+  // The margins that the page checked are those of the rule.
+  prove if page.is_true_to(requests) {
+    every at, mark in page.marks {
+      if page.scene.has_label_from(page.scene.drawn, requests[at].owner) {
+        identical(mark.margin, margin_of(mark.box, requests[at].owner, page.scene.drawn))
+      }
     }
   }
 

@@ -150,7 +150,7 @@ pub spec fn keeps_off_labels(
   }
 }
 
-spec fn margin_of(box: Rect, owner: Owner, drawn: Map<Members, Drawn>) -> F64 {
+pub spec fn margin_of(box: Rect, owner: Owner, drawn: Map<Members, Drawn>) -> F64 {
   eighth = min(box.width, box.height) / 8.0
   if owner is :region(members) and drawn.get(members)?.label is some(label) {
     min(eighth, label.room / 2.0)
