@@ -50,6 +50,8 @@ The tolerance is 5%, and `min_width` is a thousandth of the canvas's shorter sid
 
 A `drawn` size is worked out in floats, and can be off by about 1e-15 of the largest set's size. So a sliver that's smaller than that may go unreported.
 
+The search for an arrangement is local, so it may miss a better one. Rings are hard for it: sets of 30 to 100,000 items, evenly by order of magnitude, where only neighbors overlap, by up to 40% of the smaller. **None of 20,000 rings each of four, five and six sets had a set wholly inside one that it shares nothing with.** Of those of four, 3.4% had some fault, and of five, 1.2%, which includes those that circles can't show. Long rings do worse: 22 of 500 rings of twelve had such a set. It's reported, as a region that's drawn though empty.
+
 It's meant for a few sets, but has no limit, so set your own if the sets come from outside. Five that overlap every way are laid out in about 2 ms, twelve in 0.1 s and twenty in 1 s. A tangle of 160 takes 10 s, even with few items. Counting two million items takes 0.3 s. The time to read counts grows with their square: 4,000 take 0.07 s, and 32,000 take 4 s.
 
 ## Captions
@@ -92,11 +94,23 @@ The names come back first, in the sets' order, and then the counts, in the regio
 | `:callout(box, line)` | The box is outside every circle. The line runs `from` its edge `to` the region's label point, or to the set's rim. Names get room first, and then counts, largest first. |
 | `:left_out(reason)` | The reason is `:cant_be_seen` for the count of a missing region, and otherwise `:no_room`. They print as "can't be seen" and "no room". |
 
+Each callout's line has a margin, which is an eighth of its box's shorter side, but for a count no more than half of its label point's `room`. These distances hold but for rounding, at a chosen scale too:
+
+| A line stays away from | By |
+|-|-|
+| Every other caption's box | Its margin |
+| Every other line | The smaller of their margins |
+| Every other region's label point, even an empty region's | Its margin or half that point's `room`, whichever is less |
+
+If a called-out name's box is nearer to another set's circle than a quarter of its shorter side, its line is at least that quarter long.
+
+A callout's box has a gap of that quarter from the circles and from the callouts before it, unless that would make its line longer by twice that side. **The search can still miss a place with the gap,** if it's a tight fit for the box or its line, since it looks in steps of up to a 256th of the canvas. The box may then touch a circle or another box. A finer search found such a place in 14 of 1,000 four-set audiences on 400 by 400, and in none of 1,000 on 800 by 500.
+
 **Draw the circles of `captioned.diagram`,** and not those from `lay_out`. The picture shrinks about the canvas's center, in steps of 5% down to 70%, if that places more captions, unless you choose its scale.
 
-On 800 by 500 with padding 10, names of 100 by 16 and counts of 50 by 16, **5 of 1,000 four-set audiences had a "no room" (0.5%),** and none of 1,000 each with one, two or three sets. In those audiences each set reaches 3% to 50% of the people, and the sets overlap more than by chance, as tests/audiences.tests makes them. Of the four-set ones, 40% have a region with under 8 units of room, and 7% shrank. With each of the fifteen regions given 1 to 10,000 items, evenly by order of magnitude, 2.8% had a "no room".
+On 800 by 500 with padding 10, names of 100 by 16 and counts of 50 by 16, **154 of 10,000 four-set audiences had a "no room" (1.5%),** and none of 10,000 each with one, two or three sets. In those audiences each set reaches 3% to 50% of the people, and the sets overlap more than by chance, as tests/audiences.tests makes them. Of the four-set ones, 40% have a region with under 8 units of room, and 6% shrank. With each of the fifteen regions given 1 to 10,000 items, evenly by order of magnitude, 4.1% had a "no room".
 
-Four sets with captions take about 3 ms. It's the captions with no room that are slow, since every place is tried at every size. With boxes of 50 by 16, twelve tangled sets take 2 s, a chain of 60 takes 5 s, and 300 unrelated sets take 16 s.
+Four sets with captions take about 3 ms. It's the captions with no room that are slow, since every place is tried at every size. With boxes of 50 by 16, twelve tangled sets take 2 s, a chain of 60 takes 6 s, and 300 unrelated sets take 16 s.
 
 ## Two months at one scale
 Each picture fills its own canvas, so two can't be compared. To compare them, give both the same `area_per_item`, in the canvas's units squared. The smaller of the two that they have by default fits both.
@@ -125,7 +139,7 @@ coffee: r 190
 
 A month with no items reports an area per item of 0, and fits at any scale, so leave it out of that `min`.
 
-The picture keeps its arrangement, and is resized about the canvas's center. `min_width` stays the same, so a thin region may go missing at a small scale. The option works with captions too. The picture then never shrinks for them, and any that don't fit have "no room". A tiny picture can have those even on an empty canvas, since the first callouts crowd around it and block the others' lines.
+The picture keeps its arrangement, and is resized about the canvas's center. `min_width` stays the same, so a thin region may go missing at a small scale. The option works with captions too. The picture then never shrinks for them, and any that don't fit have "no room". A tiny picture can have those even on an empty canvas, since the first callouts crowd around it and block the others' lines. At a tenth of the default area, 44% of the four-set audiences above had one.
 
 | `LayoutError` | When `area_per_item` is refused |
 |-|-|
@@ -155,8 +169,10 @@ These hold with captions too, whether or not the picture shrank.
 ### Captions
 - **Every caption that you ask for comes back exactly once,** and no other does. A placed one has the size that you gave. One that's left out says "can't be seen" if it's the count of a region with no label, and otherwise "no room". That any caption gets placed at all is only tested.
 - **Boxes stay on the canvas and out of its padding, and no two overlap.** That's checked on every call.
-- **Lines don't cross, and captions point at the right thing.** That's checked on every call too, but the geometry of these checks is only tested:
-  - No line crosses another, or passes through a box. The check asks for no gap, so **two lines can be so close that they look like one,** and a line can run along a box's edge.
+- **Lines keep their distances, and captions point at the right thing.** That's checked on every call too, but the geometry of these checks is only tested:
+  - No line crosses another, or passes through a box.
+  - A line keeps the distances in the table above from other captions' boxes, other lines and other regions' label points.
+  - A called-out name that's nearer to another set's circle than a quarter of its box's shorter side has a line at least that long.
   - An inside box is wholly in its own region, and a callout's box is outside every circle.
   - A line runs from its box's edge to its own label point, or to its own rim but for rounding.
 
@@ -173,10 +189,12 @@ Whole diagrams are generated with up to nine sets, from items and from counts, w
 - A set that has items gets a radius above 0, and areas are proportional to 12 digits on the largest and smallest canvases too.
 - A canvas is accepted up to the limits in NOTES.md, and refused beyond them.
 - The picture fills the canvas unless it shrank for captions or its scale was chosen, and stays inside the padding, and unrelated clusters never touch.
-- Two sets of any sizes are drawn to scale, but for rounding. So are chains of very different sizes, a small set across the rims of two large ones, and samples of up to six of similar sizes that circles can show. The search is local, so it may miss a better arrangement.
-- Captions are generated for up to six sets, with varied sizes, and checked with separate geometry. They never collide or point at the wrong thing, a caption is inside just when the rules say so, and the same input gives the same captions. The checks for boxes and lines are also compared with exact answers on a grid.
+- Two sets of any sizes are drawn to scale, but for rounding. So are chains of very different sizes, a small set across the rims of two large ones, and samples of up to six of similar sizes that circles can show.
+- At most one ring in 1,000 has a set wholly inside one that it shares nothing with, in 2,000 rings of four sets and 2,000 of five.
+- Captions are generated for up to six sets, with varied sizes, and checked with separate geometry. They never collide or point at the wrong thing, their lines keep their distances, a caption is inside just when the rules say so, and the same input gives the same captions. The checks for boxes and lines are also compared with exact answers on a grid, and their distances with those between many points along them.
 - Captions come back in order, and get room in order. The picture shrinks about its center to the largest size that places the most, and asking for none gives the plain diagram.
 - At most one ordinary audience in twenty has a "no room", in 200 of each number of sets up to four.
 - A lone callout's line is about as short as from any place on a grid, and it's left out only if no such place is free. The search tries rows that are at most a 64th of the canvas apart, and never moves a caption that it has placed, so "no room" means that it found none.
+- A callout goes without its gap only if no place on a grid has room for it with a quarter of a unit to spare, in 200 audiences each of three and four sets on 400 by 400.
 - Diagrams of up to six sets keep the rules for circles, regions and captions at a chosen scale, from the largest that fits down to 2.2e-308, and have the plain diagram's arrangement. A scale is refused only as the table above says, and one that just fits is accepted. That unrelated clusters don't touch is also checked on every such call.
 - The package can be added to a new project with no warning of panics, and leaves that project nothing to prove.

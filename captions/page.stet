@@ -1,5 +1,5 @@
-// Holds the captions that have been placed on a picture. It refuses any that would collide, or
-// point at the wrong thing, so it takes nothing on trust from the code that proposes them.
+// Holds the captions that have been placed on a picture. It refuses any that would collide, crowd a
+// line or point at the wrong thing, so it takes nothing on trust from the code that proposes them.
 
 import vectors { vec2 }
 import ../counting/sets { Members, Sets }
