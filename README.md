@@ -197,4 +197,4 @@ Whole diagrams are generated with up to nine sets, from items and from counts, w
 - A lone callout's line is about as short as from any place on a grid, and it's left out only if no such place is free. The search tries rows that are at most a 64th of the canvas apart, and never moves a caption that it has placed, so "no room" means that it found none.
 - A callout goes without its gap only if no place on a grid has room for it with a quarter of a unit to spare, in 200 audiences each of three and four sets on 400 by 400.
 - Diagrams of up to six sets keep the rules for circles, regions and captions at a chosen scale, from the largest that fits down to 2.2e-308, and have the plain diagram's arrangement. A scale is refused only as the table above says, and one that just fits is accepted. That unrelated clusters don't touch is also checked on every such call.
-- The package can be added to a new project with no warning of panics, and leaves that project nothing to prove.
+- The package can be added to a new project with no warning of panics, and leaves that project nothing to prove. slow/add_to_a_program.sh checks that, and is run by hand.
