@@ -111,6 +111,26 @@ test "by default, a region may be off by 5%" {
   expect errors.any(error => 0.049 < error < 0.05) and errors.any(error => 0.05 < error < 0.051)
 }
 
+fn circles_of(diagram: Diagram) -> List<Text> {
+  diagram.circles.map(circle => {
+    "{circle.name} at {circle.x.to_fixed(2)}, {circle.y.to_fixed(2)}, r {circle.radius.to_fixed(2)}"
+  })
+}
+
+test "a picture stands only if that makes it a tenth larger" {
+  sets = Sets.from_counts([(["tea"], 120), (["coffee"], 200), (["tea", "coffee"], 45)])
+  expect circles_of(lay_out(sets, Canvas { width: 400.0, height: 436.0 }))
+    == ["tea at 109.48, 218.00, r 109.48", "coffee at 258.66, 218.00, r 141.34"]
+  expect circles_of(lay_out(sets, Canvas { width: 400.0, height: 444.0 }))
+    == ["tea at 200.00, 121.52, r 121.52", "coffee at 200.00, 287.11, r 156.89"]
+}
+
+test "the tallest cluster comes first, even if it's listed last" {
+  sets = Sets.from_counts([(["a"], 100), (["b"], 400)])
+  expect circles_of(lay_out(sets, Canvas { width: 250.0, height: 345.0, padding: 11.25 }))
+    == ["a at 125.00, 283.75, r 50.00", "b at 125.00, 111.25, r 100.00"]
+}
+
 test "no items make an empty picture" {
   expect lay_out(Sets.from_counts([]), screen)
     == Diagram { circles: [], regions: [], area_per_item: 0.0 }

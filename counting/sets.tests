@@ -86,6 +86,28 @@ test "counts that make no sense alone are refused" {
   expect Sets.from_counts([(["a"], 3), (["a", "typo"], 0)]) fails :no_size("typo")
 }
 
+fn refusal_of(counts: [(List<Text>, Int)]) -> Text? {
+  _ = Sets.from_counts(counts) catch error { return "{error}" }
+  none
+}
+
+test "refused counts say what's wrong" {
+  expect refusal_of([(["a"], 3), (["b"], 9), (["a", "b"], 4)])
+    == "the count for a is too small for its overlaps with other sets (an overlap that isn't listed is empty)"
+  expect refusal_of([(["a"], 5), (["b"], 5), (["c"], 5), (["a", "b", "c"], 1)])
+    == "b & c has no count, but a part of it has items"
+  expect refusal_of([(["a"], 3), (["a"], 4)]) == "a has two different counts"
+  expect refusal_of([(["a"], -1)]) == "the count for a is negative"
+}
+
+test "names are compared exactly" {
+  sets = Sets.from_items([("Tea", ["ann", "bo"]), ("tea", ["bo", "cy", "di"])])
+  expect sets.names == ["Tea", "tea"] and sets.total == 4
+  expect sets.counts == Map<Members, Int>.of_pairs([([0], 1), ([1], 2), ([0, 1], 1)])
+  expect refusal_of([(["Tea"], 5), (["coffee"], 5), (["tea", "coffee"], 1)])
+    == "tea is in an overlap, but has no count of its own"
+}
+
 test "saying the same thing twice is no contradiction" {
   expect Sets.from_counts([(["a"], 3), (["a"], 3), (["a", "a"], 3)]).total == 3
 }

@@ -10,12 +10,19 @@ pub const page = Canvas { width: 800.0, height: 500.0, padding: 10.0 }
 
 pub fn sized(width: F64, height: F64 = 16.0) -> Extent { Extent { width, height } }
 
-fn captioned(sets: Sets, canvas: Canvas, name: Extent?, count: Extent?) -> Captioned {
-  venn.lay_out_with_captions(sets, canvas, subject => if subject is :name(_) {
-    name
-  } else {
-    count
-  })
+fn captioned(
+  sets: Sets,
+  canvas: Canvas,
+  name: Extent?,
+  count: Extent?,
+  options: Options = Options {},
+) -> Captioned {
+  venn.lay_out_with_captions(
+    sets,
+    canvas,
+    subject => if subject is :name(_) { name } else { count },
+    options,
+  )
 }
 
 pub fn summary(result: Captioned) -> List<Text> {
@@ -240,6 +247,13 @@ test "the count of a region that's too thin to see is left out" {
   expect summary(captioned(sets, screen, none, sized(30.0))) == ["1 can't be seen", "999999 inside"]
 }
 
+test "a set keeps its name when its only region can't be seen" {
+  result = captioned(tea(), square, sized(40.0), sized(30.0), Options { min_width: 500.0 })
+  expect result.diagram.circles[0].radius.is_near(200.0, 1e-6)
+  expect result.diagram.regions.map(region => region.fault) == [:missing]
+  expect summary(result) == ["tea called out", "100 can't be seen"] and ends_on_rim(result, 0, 0)
+}
+
 test "asking for no captions gives the plain diagram" {
   sets = Sets.from_items([("a", [1, 2]), ("b", [1]), ("c", [2])])
   options = Options { tolerance: 0.5, min_width: 3.0 }
@@ -275,4 +289,23 @@ test "a bad canvas or option is refused with captions too" {
   expect venn.lay_out_with_captions(tea(), square, _ => none, Options {
     min_width: -1.0,
   }) fails :bad_min_width
+}
+
+test "of several bad things, a size is refused first, then the canvas, and then each option" {
+  var name = sized(0.0), canvas = Canvas { ..square, width: -1.0 }
+  var options = Options { tolerance: -1.0, min_width: -1.0, area_per_item: 0.0 }
+  expect captioned(tea(), canvas, name, none, options) fails BadCaptionSize {
+    subject: :name("tea"),
+  }
+
+  name = sized(40.0)
+  expect captioned(tea(), canvas, name, none, options) fails :bad_canvas
+  canvas = square
+  expect captioned(tea(), canvas, name, none, options) fails :bad_tolerance
+  options.tolerance = 0.05
+  expect captioned(tea(), canvas, name, none, options) fails :bad_min_width
+  options.min_width = none
+  expect captioned(tea(), canvas, name, none, options) fails :bad_area_per_item
+  options.area_per_item = none
+  expect captioned(tea(), canvas, name, none, options) succeeds
 }
