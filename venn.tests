@@ -1,4 +1,4 @@
-const screen = Canvas { width: 600.0, height: 400.0 }
+import ./tests/helpers/canvases { screen }
 
 fn faults_of(diagram: Diagram) -> List<(Text, Fault?)> {
   diagram.wrong_regions().map(region => (region.sets.join(""), region.fault))

@@ -3,6 +3,7 @@
 import random
 import venn { Canvas, Captioned, Extent, Options, Sets, Subject }
 import ./caption_rules { expect_caption_rules, subjects_of }
+import ./helpers/canvases { page }
 import ./rules { SetCount, sets_with }
 
 // Each channel reaches 3% to 50% of 1,000 to 100,000 people. Half of them are keener than that on
@@ -44,11 +45,10 @@ pub fn with_ordinary_captions(
 
 test "at most one ordinary audience in twenty has a caption with no room" {
   set_time_limit(120s)
-  canvas = Canvas { width: 800.0, height: 500.0, padding: 10.0 }
   channels = SetCount(each(1..=4))
   var rng = random.new(1), crowded = 0
   for _ in 0..200 {
-    result = with_ordinary_captions(audience(edit rng, channels), canvas)
+    result = with_ordinary_captions(audience(edit rng, channels), page)
     if result.captions.any(caption => caption.placement is :left_out(:no_room)) { crowded += 1 }
   }
 

@@ -4,8 +4,8 @@ import vectors { vec2 }
 import venn { Canvas, Captioned, Options, Sets }
 import ./audiences { with_ordinary_captions }
 import ./caption_rules { box_of }
-import ./captions { page, screen }
-import ./distances
+import ./helpers/canvases { padded_screen, padded_square, page }
+import ./helpers/distances
 import ./rules { sets_with }
 
 fn placed_count(result: Captioned) -> Int { result.captions.filter_map(box_of).size }
@@ -61,7 +61,7 @@ test "a name beside two circles has a line that can be seen" {
     (["a", "b"], 10),
     (["b", "c"], 20),
   ])
-  result = with_ordinary_captions(sets, screen)
+  result = with_ordinary_captions(sets, padded_screen)
   expect placed_count(result) == 8
   set = each(0, 2)
   :callout(box, line) = result.captions[set].placement else panic("it's too large to be inside")
@@ -80,7 +80,7 @@ test "a box gets its gap from the circles, even if only a small pocket has room 
     (["b", "c"], 122),
     (["a", "b", "c"], 9),
   ])
-  result = with_ordinary_captions(sets, Canvas { width: 400.0, height: 400.0, padding: 10.0 })
+  result = with_ordinary_captions(sets, padded_square)
   expect placed_count(result) == 10 and result.captions[6].subject == :count(["a", "b"], 13)
   box = box_of(result.captions[6]) else panic("they're all placed")
   for circle in result.diagram.circles { expect distances.box_to_circle(box, circle) >= 4.0 - 1e-9 }
@@ -94,7 +94,7 @@ test "a name gets its gap, even if its line has to end near another rim" {
     (["a", "b"], 10),
     (["b", "c"], 20),
   ])
-  result = with_ordinary_captions(sets, screen)
+  result = with_ordinary_captions(sets, padded_screen)
   box = box_of(result.captions[each(0, 2)]) else panic("there's room for the names")
   for circle in result.diagram.circles { expect distances.box_to_circle(box, circle) >= 4.0 - 1e-9 }
 }

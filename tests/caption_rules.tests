@@ -4,8 +4,9 @@
 import random
 import vectors { Vec2, vec2 }
 import venn { Canvas, Caption, Captioned, Diagram, Extent, Line, Options, Rect, Region, Subject }
-import ./distances { cross }
-import ./rules { SetCount, Setting, expect_rules_of, random_homes, sets_with }
+import ./helpers/canvases { Setting, awkward_canvases, padded_screen }
+import ./helpers/distances { cross }
+import ./rules { SetCount, expect_rules_of, random_homes, sets_with }
 
 // Returns how far the box is from leaving a region, which is negative if it has. With no sets, the
 // region is what's outside every circle.
@@ -268,19 +269,13 @@ test "the rules hold for up to six sets, with any captions and options" (
 }
 
 test "the rules hold for captions on canvases with few digits to spare" (seed: u32) {
-  canvas = each(
-    Canvas { width: 1e6, height: 1.0 },
-    Canvas { width: 1.0, height: 1e6 },
-    Canvas { width: 1e6, height: 1e6, padding: 499_999.5 },
-    Canvas { width: 1e-100, height: 1e-100 },
-    Canvas { width: 1e100, height: 1e100 },
-  )
+  canvas = each(awkward_canvases)
   var rng = random.new(seed)
   expect_all_rules(edit rng, 4, canvas, Options { min_width: 0.0 })
 }
 
 test "the rules hold for the smallest and largest boxes" {
-  canvas = Canvas { width: 600.0, height: 400.0, padding: 10.0 }
+  canvas = padded_screen
   sets = sets_with([0, 50, 0, 30, 20, 1, 0, 1])
   width = each(F64.from_bits(1), 1e-20, 580.0, F64.max_value())
   size = Extent { width, height: each(F64.from_bits(1), 16.0, 380.0, F64.max_value()) }

@@ -3,10 +3,7 @@
 import random
 import vectors { vec2 }
 import venn { BadCaptionSize, Canvas, Captioned, Extent, Line, Options, Rect, Sets, Subject }
-
-pub const square = Canvas { width: 400.0, height: 400.0 }
-pub const screen = Canvas { width: 600.0, height: 400.0, padding: 10.0 }
-pub const page = Canvas { width: 800.0, height: 500.0, padding: 10.0 }
+import ./helpers/canvases { page, padded_screen, square }
 
 pub fn sized(width: F64, height: F64 = 16.0) -> Extent { Extent { width, height } }
 
@@ -78,9 +75,9 @@ test "a name or a count that's alone is centered on the label point" {
 
 test "two sets have room for all five captions" {
   sets = Sets.from_counts([(["tea"], 120), (["coffee"], 200), (["tea", "coffee"], 45)])
-  result = captioned(sets, screen, sized(60.0), sized(30.0))
+  result = captioned(sets, padded_screen, sized(60.0), sized(30.0))
   expect summary(result) == ["tea inside", "coffee inside", "75 inside", "155 inside", "45 inside"]
-  expect result.diagram == venn.lay_out(sets, screen)
+  expect result.diagram == venn.lay_out(sets, padded_screen)
 }
 
 fn with_staff() -> Sets {
@@ -114,7 +111,7 @@ test "a small set's name and counts are called out" {
 
 test "equal sets have separate callouts to their rim, and an empty set has none" {
   sets = Sets.from_counts([(["a"], 50), (["b"], 50), (["a", "b"], 50), (["c"], 0)])
-  result = captioned(sets, screen, sized(60.0), sized(30.0))
+  result = captioned(sets, padded_screen, sized(60.0), sized(30.0))
   expect summary(result) == ["a called out", "b called out", "50 inside"]
   expect ends_on_rim(result, 0, 0) and ends_on_rim(result, 1, 1)
   expect line_of(result, 0).to != line_of(result, 1).to
@@ -157,7 +154,7 @@ test "if a name and its count don't fit together, it's the name that's called ou
   // Either would fit alone in the first case, and only the name in the second.
   (count, expected) =
     each((sized(30.0, 370.0), "100 inside"), (sized(100.0, 375.0), "100 called out"))
-  result = captioned(tea(), Canvas { ..screen, width: 700.0 }, sized(40.0), count)
+  result = captioned(tea(), Canvas { ..padded_screen, width: 700.0 }, sized(40.0), count)
   expect summary(result) == ["tea called out", expected]
 }
 
@@ -244,7 +241,8 @@ test "a name that's far too large is left out, and its count is inside alone" {
 
 test "the count of a region that's too thin to see is left out" {
   sets = Sets.from_counts([(["a"], 1_000_000), (["b"], 999_999), (["a", "b"], 999_999)])
-  expect summary(captioned(sets, screen, none, sized(30.0))) == ["1 can't be seen", "999999 inside"]
+  expect summary(captioned(sets, padded_screen, none, sized(30.0)))
+    == ["1 can't be seen", "999999 inside"]
 }
 
 test "a set keeps its name when its only region can't be seen" {
@@ -257,13 +255,13 @@ test "a set keeps its name when its only region can't be seen" {
 test "asking for no captions gives the plain diagram" {
   sets = Sets.from_items([("a", [1, 2]), ("b", [1]), ("c", [2])])
   options = Options { tolerance: 0.5, min_width: 3.0 }
-  expect venn.lay_out_with_captions(sets, screen, _ => none, options)
-    == Captioned { diagram: venn.lay_out(sets, screen, options), captions: [] }
+  expect venn.lay_out_with_captions(sets, padded_screen, _ => none, options)
+    == Captioned { diagram: venn.lay_out(sets, padded_screen, options), captions: [] }
 }
 
 test "sets with no items have no captions" {
   sets = each(Sets.from_counts([]), Sets.from_counts([(["a"], 0)]))
-  expect captioned(sets, screen, sized(60.0), sized(30.0)).captions == []
+  expect captioned(sets, padded_screen, sized(60.0), sized(30.0)).captions == []
 }
 
 test "a width or a height that isn't finite and above 0 is refused" {

@@ -3,11 +3,11 @@
 import random
 import venn { Canvas, Diagram, Options, Sets }
 import ../geometry/disc { radius_for, shared_area }
+import ./helpers/canvases { screen }
 
 // With no min_width, a region isn't called missing just for being small.
 fn diagram_of(counts: [(List<Text>, Int)]) -> Diagram {
-  canvas = Canvas { width: 600.0, height: 400.0 }
-  venn.lay_out(Sets.from_counts(counts), canvas, Options { min_width: 0.0 })
+  venn.lay_out(Sets.from_counts(counts), screen, Options { min_width: 0.0 })
 }
 
 fn names_of(sets: [Int]) -> List<Text> { sets.map(set => "set {set}") }

@@ -5,7 +5,8 @@ import vectors { vec2 }
 import venn { Canvas, Caption, Diagram, Line, Rect, Subject }
 import ./audiences { audience, with_ordinary_captions }
 import ./caption_rules { keeps_margin, keeps_off_labels, passes_through }
-import ./distances
+import ./helpers/canvases { padded_square }
+import ./helpers/distances
 import ./rules { SetCount }
 
 // These are for boxes that are 16 high.
@@ -68,11 +69,10 @@ fn turn_of(caption: Caption) -> (Int, Int) {
 
 test "a callout only goes without its gap if no place close by has room for it" {
   set_time_limit(120s)
-  canvas = Canvas { width: 400.0, height: 400.0, padding: 10.0 }
   channels = SetCount(each(3, 4))
   var rng = random.new(1)
   for _ in 0..200 {
-    result = with_ordinary_captions(audience(edit rng, channels), canvas)
+    result = with_ordinary_captions(audience(edit rng, channels), padded_square)
     in_turn = result.captions.sorted_by(turn_of)
     for i, caption in in_turn {
       :callout(box, _) = caption.placement else continue

@@ -4,7 +4,7 @@ import random
 import venn { Canvas, Extent, Sets }
 import ./caption_rules { expect_caption_rules, subjects_of }
 
-const screen = Canvas { width: 800.0, height: 600.0 }
+const poster = Canvas { width: 800.0, height: 600.0 }
 
 // Each set has ten numbers in a row, and starts this far after the one before it.
 fn runs(count: Size, stride: Int) -> Sets {
@@ -12,20 +12,20 @@ fn runs(count: Size, stride: Int) -> Sets {
 }
 
 test "a long chain is drawn right" {
-  diagram = venn.lay_out(runs(60, 8), screen)
+  diagram = venn.lay_out(runs(60, 8), poster)
   expect diagram.regions.size == 119 and diagram.wrong_regions().is_empty()
 }
 
 test "hundreds of unrelated sets are drawn right, and cover half of the canvas" {
-  diagram = venn.lay_out(runs(300, 10), screen)
+  diagram = venn.lay_out(runs(300, 10), poster)
   expect diagram.regions.size == 300 and diagram.wrong_regions().is_empty()
-  expect 3000.0 * diagram.area_per_item > screen.width * screen.height / 2.0
+  expect 3000.0 * diagram.area_per_item > poster.width * poster.height / 2.0
 }
 
 test "when twelve sets overlap every way, all that circles can't show is reported" {
   var rng = random.new(1)
   lists = List.filled_by(12, i => ("set {i}", List.filled_by(2000, _ => Int(rng.below(4000)))))
-  regions = venn.lay_out(Sets.from_items(lists), screen).regions
+  regions = venn.lay_out(Sets.from_items(lists), poster).regions
   expect regions.sum(region => region.wanted) == Set.of(lists.flat_map(set => copy set.1)).size
 
   // n circles cut at most n(n - 1) + 1 regions out of the plane.
@@ -35,11 +35,11 @@ test "when twelve sets overlap every way, all that circles can't show is reporte
 test "captions keep their rules among many sets, with room to spare or far too little" {
   (sets, width, is_crowded) = each((runs(300, 10), 8.0, false), (runs(20, 8), 300.0, true))
   size = Extent { width, height: width / 4.0 }
-  result = venn.lay_out_with_captions(sets, screen, _ => size)
+  result = venn.lay_out_with_captions(sets, poster, _ => size)
   expect_caption_rules(
     result,
     Map.of(subjects_of(result.diagram), subject => (copy subject, size)),
-    screen,
+    poster,
   )
   expect result.captions.any(caption => caption.placement is :left_out(_)) == is_crowded
 }

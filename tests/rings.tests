@@ -2,7 +2,7 @@
 
 import random
 import venn { Diagram, Sets }
-import ./captions { page }
+import ./helpers/canvases { page }
 
 test "a ring of four unequal sets is drawn right, in every order" {
   var sizes: List<(List<Text>, Int)> = [

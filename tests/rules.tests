@@ -6,6 +6,7 @@ import vectors { vec2 }
 import venn { Canvas, Diagram, Fault, Options, Region, Sets }
 import ../geometry/disc { Disc }
 import ../geometry/model { areas_by_rows, discs_at, distance_to_rims }
+import ./helpers/canvases { Setting, awkward_canvases, screen }
 
 pub const names: List<Text> = ["a", "b", "c", "d", "e", "f", "g", "h", "i"]
 
@@ -183,15 +184,15 @@ test "the rules hold for small counts, with many ties" (
 test "the rules hold for counts of very different sizes" (regions: List<(Combination, Digits)>) {
   var counts = List.filled(32, 0)
   for (combination, digits) in regions { counts[combination] = 10.pow(digits) }
-  expect_rules(counts, Canvas { width: 600.0, height: 400.0 })
+  expect_rules(counts, screen)
 }
 
 test "the rules hold on the most extreme canvases" {
-  (width, height) = each((1e100, 1e100), (1e-100, 1e-100), (1e6, 1.0), (1.0, 1e6), (1.0, 1.0))
+  canvas = each(awkward_canvases[..] + [Canvas { width: 1.0, height: 1.0 }])
   unit = each(1, 10.pow(17))
   counts =
     List.filled_by(32, home => if home < 8 or home == 8 or home == 24 { home * unit } else { 0 })
-  expect_rules(counts, Canvas { width, height })
+  expect_rules(counts, canvas)
 }
 
 test "the rules hold for very different sizes, on canvases with few digits to spare" (
@@ -199,47 +200,10 @@ test "the rules hold for very different sizes, on canvases with few digits to sp
 ) {
   var counts = List.filled(32, 0)
   for (combination, digits) in regions { counts[combination] = 10.pow(digits) }
-  expect_rules(
-    counts,
-    each(
-      Canvas { width: 1e6, height: 1.0 },
-      Canvas { width: 1.0, height: 1e6 },
-      Canvas { width: 1e6, height: 1e6, padding: 499_999.5 },
-      Canvas { width: 1e-100, height: 1e-100 },
-      Canvas { width: 1e100, height: 1e100 },
-    ),
-  )
+  expect_rules(counts, each(awkward_canvases))
 }
 
 pub type SetCount = Int where 1 <= it <= 9
-pub type Percent = Int where 0 <= it <= 100
-
-// A canvas of any shape and scale, and options to suit it.
-pub data Setting {
-  width: u8,
-  height: u8,
-  padding: u8,
-  power_of_two: i8,
-  tolerance: Percent,
-  // This is in thousandths of the shorter side, less its padding.
-  min_width: u8,
-}
-
-pub fn Setting.canvas(self) -> Canvas {
-  unit = 2.0.powi(@power_of_two)
-  border = 2.0 * F64(@padding) + 1.0
-  Canvas {
-    width: (F64(@width) + border) * unit,
-    height: (F64(@height) + border) * unit,
-    padding: F64(@padding) * unit,
-  }
-}
-
-pub fn Setting.options(self) -> Options {
-  canvas = @canvas()
-  side = min(canvas.width, canvas.height) - 2.0 * canvas.padding
-  Options { tolerance: F64(@tolerance) / 100.0, min_width: side * F64(@min_width) / 1000.0 }
-}
 
 // Returns up to 24 combinations. They're of few sets for some seeds, which makes chains and
 // separate clusters, and of many for others, which makes tangles.
@@ -297,7 +261,7 @@ test "two sets are always drawn right, unless a part is too thin to see" (
   both: u32,
 ) {
   sets = Sets.from_counts([(["a"], Int(a) + both), (["b"], Int(b) + both), (["a", "b"], Int(both))])
-  diagram = venn.lay_out(sets, Canvas { width: 600.0, height: 400.0 })
+  diagram = venn.lay_out(sets, screen)
   expect diagram.wrong_regions().all(region => region.fault == :missing)
   expect diagram.regions.all(
     region => region.drawn.is_near(F64(region.wanted), 1e-4 * F64(region.wanted))

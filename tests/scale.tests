@@ -2,10 +2,8 @@
 
 import math { pi }
 import venn { Canvas, Diagram, LayoutError, Options, Sets }
-import ./captions {
-  ends_on_rim, has_radii, is_below_label, page, screen, sized, square, summary, tea,
-  with_staff_name,
-}
+import ./captions { ends_on_rim, has_radii, is_below_label, sized, summary, tea, with_staff_name }
+import ./helpers/canvases { page, padded_screen, square }
 
 fn at(area_per_item: F64) -> Options { Options { area_per_item } }
 
@@ -27,7 +25,7 @@ test "a circle's size comes from its set and the scale, whatever the canvas" {
 }
 
 test "two sets are drawn exactly at a chosen scale" {
-  diagram = venn.lay_out(drinks(200), screen, at(100.0))
+  diagram = venn.lay_out(drinks(200), padded_screen, at(100.0))
   expect diagram.circles.map(circle => "{circle.x.to_fixed(1)}, {circle.y.to_fixed(1)}")
     == ["248.9, 200.0", "333.1, 200.0"]
   expect diagram.regions.map(region => region.drawn.to_fixed(3)) == ["75.000", "155.000", "45.000"]
@@ -36,14 +34,14 @@ test "two sets are drawn exactly at a chosen scale" {
 
 test "tea keeps its size when coffee grows" {
   (coffee, radius) = each((200, "79.79"), (400, "112.84"))
-  diagram = venn.lay_out(drinks(coffee), screen, at(100.0))
+  diagram = venn.lay_out(drinks(coffee), padded_screen, at(100.0))
   expect diagram.circles.map(circle => circle.radius.to_fixed(2)) == ["61.80", radius]
   expect diagram.area_per_item == 100.0
 }
 
 test "unrelated sets keep their arrangement, and an empty one stays in the middle" {
   sets = Sets.from_counts([(["a"], 400), (["b"], 100), (["c"], 0)])
-  diagram = venn.lay_out(sets, screen, at(25.0 * pi))
+  diagram = venn.lay_out(sets, padded_screen, at(25.0 * pi))
   expect has_circle(diagram, 0, 238.75, 200.0, 100.0)
   expect has_circle(diagram, 1, 411.25, 200.0, 50.0)
   expect has_circle(diagram, 2, 300.0, 200.0, 0.0)
@@ -51,9 +49,9 @@ test "unrelated sets keep their arrangement, and an empty one stays in the middl
 
 test "with no items, the area per item is 0 at any scale" {
   options = at(each(25.0 * pi, F64.from_bits(1), F64.max_value()))
-  diagram = venn.lay_out(Sets.from_counts([(["c"], 0)]), screen, options)
+  diagram = venn.lay_out(Sets.from_counts([(["c"], 0)]), padded_screen, options)
   expect has_circle(diagram, 0, 300.0, 200.0, 0.0) and diagram.area_per_item == 0.0
-  expect venn.lay_out(Sets.from_counts([]), screen, options).area_per_item == 0.0
+  expect venn.lay_out(Sets.from_counts([]), padded_screen, options).area_per_item == 0.0
 }
 
 test "the width at which a region can be seen doesn't change with the scale" {
@@ -133,8 +131,8 @@ test "a picture that just fits is drawn, whichever way it's rounded" {
 
 test "the area per item that a plain diagram reports draws that diagram again" {
   sets = drinks(each(45..245))
-  plain = venn.lay_out(sets, screen)
-  again = venn.lay_out(sets, screen, at(plain.area_per_item))
+  plain = venn.lay_out(sets, padded_screen)
+  again = venn.lay_out(sets, padded_screen, at(plain.area_per_item))
   expect again.area_per_item == plain.area_per_item
   for set, circle in plain.circles {
     expect has_circle(again, set, circle.x, circle.y, circle.radius)
@@ -143,18 +141,19 @@ test "the area per item that a plain diagram reports draws that diagram again" {
 
 test "a scale at which rounding would make unrelated circles touch is refused" {
   unrelated = Sets.from_counts([(["a"], 7), (["b"], 2)])
-  expect venn.lay_out(unrelated, screen, at(1e-20)).regions.size == 2
-  expect venn.lay_out(unrelated, screen, at(1e-30)) fails :area_per_item_too_small
+  expect venn.lay_out(unrelated, padded_screen, at(1e-20)).regions.size == 2
+  expect venn.lay_out(unrelated, padded_screen, at(1e-30)) fails :area_per_item_too_small
   expect venn.lay_out_with_captions(
     unrelated,
-    screen,
+    padded_screen,
     counts_only,
     at(1e-30),
   ) fails :area_per_item_too_small
 
   // The ends of a chain share no items, but they're in one cluster, and an empty set is in none.
   chain = Sets.from_items([("a", [1]), ("b", [1, 2]), ("c", [2]), ("empty", [])])
-  expect venn.lay_out(chain, screen, at(1e-40)).regions.all(region => region.fault is not none)
+  expect venn.lay_out(chain, padded_screen, at(1e-40)).regions
+    .all(region => region.fault is not none)
 }
 
 test "a scale at which areas would lose their digits is refused" {

@@ -5,7 +5,8 @@ import venn { Canvas, Diagram, Options }
 import ./caption_rules {
   expect_caption_rules, expect_same_arrangement, random_counts, random_sizes,
 }
-import ./rules { SetCount, Setting, expect_rules_of, sets_with }
+import ./helpers/canvases { Setting, awkward_canvases }
+import ./rules { SetCount, expect_rules_of, sets_with }
 
 // Returns the diagram at this area per item, once it has been checked with captions and without.
 fn checked_at(
@@ -67,12 +68,7 @@ test "at one scale, a set's size decides its circle's, whatever else is drawn" (
 }
 
 test "the rules hold at scales that leave the centers few digits or none" (seed: u32) {
-  canvas = each(
-    Canvas { width: 1e6, height: 1.0 },
-    Canvas { width: 1e6, height: 1e6, padding: 499_999.5 },
-    Canvas { width: 1e-100, height: 1e-100 },
-    Canvas { width: 1e100, height: 1e100 },
-  )
+  canvas = each(awkward_canvases)
   var rng = random.new(seed)
   counts = random_counts(edit rng, 4)
   largest = largest_area(counts, canvas)
@@ -86,6 +82,6 @@ test "the rules hold at scales that leave the centers few digits or none" (seed:
     area,
   ) catch :area_per_item_too_small {
     // That's only right if the whole picture is about as small as a center's last digits.
-    expect (F64(counts.sum()) * area).sqrt() < 1e-14 * canvas.width
+    expect (F64(counts.sum()) * area).sqrt() < 1e-14 * max(canvas.width, canvas.height)
   }
 }
