@@ -1,3 +1,5 @@
+import ../tests/helpers/combinations { positions_in }
+
 test "each item is counted once, in the region of just its sets" {
   sets = Sets.from_items([("tea", ["ann", "bo", "cy", "ann"]), ("coffee", ["cy", "di"])])
   expect sets.names == ["tea", "coffee"]
@@ -117,11 +119,6 @@ test "counts are exact up to the largest Int" {
   expect Sets.from_counts([(["a"], most), (["b"], most - 1), (["a", "b"], most - 1)]).counts
     == Map<Members, Int>.of_pairs([([0], 1), ([0, 1], most - 1)])
   expect Sets.from_counts([(["a"], most), (["b"], 1)]) fails :too_many_items
-}
-
-// In these tests, a combination of sets is a number with a bit for each set.
-fn positions_in(combination: Int) -> Members {
-  [0, 1, 2, 3].filter(i => (combination >> i) % 2 == 1)
 }
 
 // Lists the overlaps as a user might, without those that are empty.

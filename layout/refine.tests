@@ -1,18 +1,6 @@
-import ../counting/sets { Sets }
 import ../geometry/model { areas_by_rows }
+import ../tests/helpers/combinations { sets_with }
 import ./cluster { find_clusters }
-
-// Lists the items of sets that have these regions.
-fn sets_with(set_count: Size, regions: Map<Members, Int>) -> Sets {
-  var sets = List.filled_by(set_count, i => ("set {i}", List<(Members, Int)>()))
-  for members, count in regions {
-    for set in members {
-      sets[set].1.append(List.filled_by(count, n => (copy members, n)))
-    }
-  }
-
-  Sets.from_items(sets)
-}
 
 // The share of the items that would have to be added or removed to make the picture true.
 fn error_of(cluster: Cluster, discs: [Disc]) -> F64 {
@@ -32,27 +20,20 @@ test "regions that circles can show are shown" {
     Disc { center: vec2(rng.float(), rng.float()) * 60.0, radius: 15.0 + 30.0 * rng.float() }
   })
 
-  var regions = Map<Members, Int>()
+  var counts = List.filled(1 << discs.size, 0)
   for members, area in areas_by_rows(discs, -50.0, 110.0, 800) {
-    regions[members] = area.round().to_int() else panic("the area is small")
+    counts[members.sum(set => 1 << set)] = area.round().to_int() else panic("the area is small")
   }
 
-  for cluster in find_clusters(sets_with(discs.size, regions)) {
+  for cluster in find_clusters(sets_with(counts)) {
     expect error_of(cluster, arrange(cluster)) < 0.005
   }
 }
 
 test "refining finds the best compromise, which ideal distances alone don't" {
-  // Going by the pairs would draw a large overlap of all three, which has only one item.
-  cluster = find_clusters(sets_with(3, Map<Members, Int>.of_pairs([
-    ([0], 900),
-    ([1], 900),
-    ([2], 900),
-    ([0, 1], 300),
-    ([0, 2], 300),
-    ([1, 2], 300),
-    ([0, 1, 2], 1),
-  ])))[0]
+  // Each set has 900 items of its own, and each pair 300. Going by the pairs would draw a large
+  // overlap of all three, which has only one item.
+  cluster = find_clusters(sets_with([0, 900, 900, 300, 900, 300, 300, 1]))[0]
 
   arranged = arrange(cluster)
   by_pairs = cluster.discs(relax(cluster, place(cluster, [0, 1, 2])))

@@ -4,7 +4,7 @@ import random
 import venn { Canvas, Captioned, Extent, Options, Sets, Subject }
 import ./caption_rules { expect_caption_rules, subjects_of }
 import ./helpers/canvases { page }
-import ./rules { SetCount, sets_with }
+import ./helpers/combinations { SetCount, sets_with }
 
 // Each channel reaches 3% to 50% of 1,000 to 100,000 people. Half of them are keener than that on
 // every channel, and half are less keen, by up to 80%, so the channels overlap more than by chance.

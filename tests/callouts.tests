@@ -6,7 +6,7 @@ import ./audiences { with_ordinary_captions }
 import ./caption_rules { box_of }
 import ./helpers/canvases { padded_screen, padded_square, page }
 import ./helpers/distances
-import ./rules { sets_with }
+import ./helpers/combinations { sets_with }
 
 fn placed_count(result: Captioned) -> Int { result.captions.filter_map(box_of).size }
 

@@ -6,7 +6,9 @@ import vectors { Vec2, vec2 }
 import venn { Canvas, Caption, Captioned, Diagram, Extent, Line, Options, Rect, Region, Subject }
 import ./helpers/canvases { Setting, awkward_canvases, padded_screen }
 import ./helpers/distances { cross }
-import ./rules { SetCount, expect_rules_of, random_homes, sets_with }
+import ./helpers/combinations { SetCount, sets_with }
+import ./helpers/diagram_checks { expect_rules_of }
+import ./rules { random_homes }
 
 // Returns how far the box is from leaving a region, which is negative if it has. With no sets, the
 // region is what's outside every circle.

@@ -7,7 +7,7 @@ import ./audiences { audience, with_ordinary_captions }
 import ./caption_rules { keeps_margin, keeps_off_labels, passes_through }
 import ./helpers/canvases { padded_square }
 import ./helpers/distances
-import ./rules { SetCount }
+import ./helpers/combinations { SetCount }
 
 // These are for boxes that are 16 high.
 const gap = 4.0

@@ -6,7 +6,8 @@ import ./caption_rules {
   expect_caption_rules, expect_same_arrangement, random_counts, random_sizes,
 }
 import ./helpers/canvases { Setting, awkward_canvases }
-import ./rules { SetCount, expect_rules_of, sets_with }
+import ./helpers/combinations { SetCount, sets_with }
+import ./helpers/diagram_checks { expect_rules_of }
 
 // Returns the diagram at this area per item, once it has been checked with captions and without.
 fn checked_at(
