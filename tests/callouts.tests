@@ -2,11 +2,10 @@
 
 import vectors { vec2 }
 import venn { Canvas, Captioned, Options, Sets }
-import ./audiences { with_ordinary_captions }
-import ./caption_rules { box_of }
 import ./helpers/canvases { padded_screen, padded_square, page }
-import ./helpers/distances
+import ./helpers/caption_checks { box_of, with_ordinary_captions }
 import ./helpers/combinations { sets_with }
+import ./helpers/distances
 
 fn placed_count(result: Captioned) -> Int { result.captions.filter_map(box_of).size }
 

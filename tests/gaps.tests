@@ -3,11 +3,11 @@
 import random
 import vectors { vec2 }
 import venn { Canvas, Caption, Diagram, Line, Rect, Subject }
-import ./audiences { audience, with_ordinary_captions }
-import ./caption_rules { keeps_margin, keeps_off_labels, passes_through }
 import ./helpers/canvases { padded_square }
-import ./helpers/distances
+import ./helpers/caption_checks { keeps_margin, keeps_off_labels, with_ordinary_captions }
 import ./helpers/combinations { SetCount }
+import ./helpers/distances { passes_through }
+import ./helpers/generators { audience }
 
 // These are for boxes that are 16 high.
 const gap = 4.0

@@ -2,7 +2,7 @@
 
 import random
 import venn { Canvas, Extent, Sets }
-import ./caption_rules { expect_caption_rules, subjects_of }
+import ./helpers/caption_checks { expect_caption_rules, subjects_of }
 
 const poster = Canvas { width: 800.0, height: 600.0 }
 

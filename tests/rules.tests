@@ -5,6 +5,7 @@ import venn { Canvas, Options, Sets }
 import ./helpers/canvases { Setting, awkward_canvases, screen }
 import ./helpers/combinations { SetCount, names, positions_in, sets_with }
 import ./helpers/diagram_checks { expect_rules_of }
+import ./helpers/generators { random_homes }
 
 fn expect_rules(counts: [Int], canvas: Canvas) {
   // The defaults are written out here, so that a change to the package's is noticed.
@@ -45,17 +46,6 @@ test "the rules hold for very different sizes, on canvases with few digits to sp
   var counts = List.filled(32, 0)
   for (combination, digits) in regions { counts[combination] = 10.pow(digits) }
   expect_rules(counts, each(awkward_canvases))
-}
-
-// Returns up to 24 combinations. They're of few sets for some seeds, which makes chains and
-// separate clusters, and of many for others, which makes tangles.
-pub fn random_homes(edit rng: random.Rng, sets: SetCount) -> List<Int> {
-  most_sets = 1 + rng.below(sets)
-  List.filled_by(1 + rng.below(24), _ => {
-    var home = 0
-    for _ in 0..=rng.below(most_sets) { home |= 1 << rng.below(sets) }
-    home
-  })
 }
 
 test "the rules hold for up to nine sets of items, with any options" (seed: u32, setting: Setting) {

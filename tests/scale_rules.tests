@@ -2,12 +2,11 @@
 
 import random
 import venn { Canvas, Diagram, Options }
-import ./caption_rules {
-  expect_caption_rules, expect_same_arrangement, random_counts, random_sizes,
-}
 import ./helpers/canvases { Setting, awkward_canvases }
+import ./helpers/caption_checks { expect_caption_rules }
 import ./helpers/combinations { SetCount, sets_with }
-import ./helpers/diagram_checks { expect_rules_of }
+import ./helpers/diagram_checks { expect_rules_of, expect_same_arrangement }
+import ./helpers/generators { random_counts, random_sizes }
 
 // Returns the diagram at this area per item, once it has been checked with captions and without.
 fn checked_at(

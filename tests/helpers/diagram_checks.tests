@@ -128,6 +128,15 @@ table fault_for(has_items: Bool, is_seen: Bool, is_close: Bool) -> Fault? {
   true  | true  | true  => none
 }
 
+pub fn expect_same_arrangement(diagram: Diagram, full: Diagram, canvas: Canvas, rounding: F64) {
+  share = (diagram.area_per_item / full.area_per_item).sqrt()
+  middle = vec2(canvas.width, canvas.height) * 0.5
+  for i, circle in diagram.circles {
+    was = vec2(full.circles[i].x, full.circles[i].y)
+    expect (vec2(circle.x, circle.y) - middle.mix(was, share)).length() <= rounding
+  }
+}
+
 fn members_of(region: Region) -> List<Int> {
   region.sets.map(name => names.find(name) else panic("unknown set"))
 }

@@ -13,6 +13,24 @@ pub fn cross(a: Line, b: Line) -> Bool {
     and 0.0 < apart.cross(along_a) / turn < 1.0
 }
 
+// Clips the line to the box, less a margin, and says whether any of it is left.
+pub fn passes_through(line: Line, box: Rect, margin: F64) -> Bool {
+  var enters = 0.0, leaves = 1.0
+  for (from, to, start, size) in [
+    (line.from.x, line.to.x, box.left, box.width),
+    (line.from.y, line.to.y, box.top, box.height),
+  ] {
+    (low, high) = (start + margin, start + size - margin)
+    if low >= high or (from == to and not low < from < high) { return false }
+    if from == to { continue }
+    (a, b) = ((low - from) / (to - from), (high - from) / (to - from))
+    enters = max(enters, min(a, b))
+    leaves = min(leaves, max(a, b))
+  }
+
+  enters < leaves
+}
+
 pub fn to_point(line: Line, point: Vec2<F64>) -> F64 {
   (along, from_start, from_end) = (line.to - line.from, point - line.from, point - line.to)
   if along.dot(from_start) <= 0.0 { return from_start.length() }
