@@ -3,9 +3,11 @@
 import random
 import vectors { vec2 }
 import venn { BadCaptionSize, Canvas, Captioned, Extent, Line, Options, Rect, Sets, Subject }
-import ./helpers/canvases { page, padded_screen, square }
-
-pub fn sized(width: F64, height: F64 = 16.0) -> Extent { Extent { width, height } }
+import ./helpers/canvases { padded_screen, page, square }
+import ./helpers/caption_examples {
+  all_and_staff, ends_on_rim, has_radii, is_below_label, line_of, sized, summary, tea,
+  with_staff_name,
+}
 
 fn captioned(
   sets: Sets,
@@ -21,40 +23,6 @@ fn captioned(
     options,
   )
 }
-
-pub fn summary(result: Captioned) -> List<Text> {
-  result.captions.map(caption => {
-    words = match caption.subject {
-      :name(name) => "{name}"
-      :count(_, count) => "{count}"
-    }
-
-    match caption.placement {
-      :inside(_) => "{words} inside"
-      :callout(_, _) => "{words} called out"
-      :left_out(reason) => "{words} {reason}"
-    }
-  })
-}
-
-// Whether a caption is inside, and centered this far below the first region's label point.
-pub fn is_below_label(result: Captioned, caption: Int, offset: F64) -> Bool {
-  label = result.diagram.regions[0].label else return false
-  result.captions[caption].placement is :inside(box)
-    and (box.center() - vec2(label.x, label.y + offset)).length() < 1e-9
-}
-
-fn line_of(result: Captioned, caption: Int) -> Line {
-  :callout(_, line) = result.captions[caption].placement else panic("it isn't a callout")
-  line
-}
-
-pub fn ends_on_rim(result: Captioned, caption: Int, set: Int) -> Bool {
-  circle = result.diagram.circles[set]
-  (line_of(result, caption).to - vec2(circle.x, circle.y)).length().is_near(circle.radius, 1e-9)
-}
-
-pub fn tea() -> Sets { Sets.from_counts([(["tea"], 100)]) }
 
 test "a name is stacked above its count" {
   result = captioned(tea(), square, sized(40.0), sized(30.0))
@@ -156,24 +124,6 @@ test "if a name and its count don't fit together, it's the name that's called ou
     each((sized(30.0, 370.0), "100 inside"), (sized(100.0, 375.0), "100 called out"))
   result = captioned(tea(), Canvas { ..padded_screen, width: 700.0 }, sized(40.0), count)
   expect summary(result) == ["tea called out", expected]
-}
-
-fn all_and_staff() -> Sets {
-  Sets.from_counts([(["all"], 1000), (["staff"], 10), (["all", "staff"], 10)])
-}
-
-pub fn with_staff_name(size: Extent, options: Options = Options {}) -> Captioned {
-  venn.lay_out_with_captions(
-    all_and_staff(),
-    square,
-    subject => if subject == :name("staff") { size } else { none },
-    options,
-  )
-}
-
-pub fn has_radii(result: Captioned, large: F64, small: F64) -> Bool {
-  circles = result.diagram.circles
-  circles[0].radius.is_near(large, 1e-6) and circles[1].radius.is_near(small, 1e-6)
 }
 
 test "the picture shrinks to make room" {

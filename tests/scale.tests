@@ -2,8 +2,10 @@
 
 import math { pi }
 import venn { Canvas, Diagram, LayoutError, Options, Sets }
-import ./captions { ends_on_rim, has_radii, is_below_label, sized, summary, tea, with_staff_name }
-import ./helpers/canvases { page, padded_screen, square }
+import ./helpers/canvases { padded_screen, page, square }
+import ./helpers/caption_examples {
+  ends_on_rim, has_radii, is_below_label, sized, summary, tea, with_staff_name,
+}
 
 fn at(area_per_item: F64) -> Options { Options { area_per_item } }
 
