@@ -4,7 +4,7 @@ import random
 import vectors { vec2 }
 import venn { Canvas, Captioned, Diagram, Extent, Options, Rect }
 import ./helpers/canvases { Setting, awkward_canvases, padded_screen }
-import ./helpers/caption_checks { clearance, expect_caption_rules, subjects_of }
+import ./helpers/caption_checks { clearance, expect_caption_rules, subjects_of, with_every_caption }
 import ./helpers/combinations { SetCount, sets_with }
 import ./helpers/diagram_checks { expect_rules_of, expect_same_arrangement }
 import ./helpers/generators { random_counts, random_homes, random_sizes }
@@ -43,12 +43,11 @@ test "the rules hold for captions on canvases with few digits to spare" (seed: u
 }
 
 test "the rules hold for the smallest and largest boxes" {
-  canvas = padded_screen
   sets = sets_with([0, 50, 0, 30, 20, 1, 0, 1])
   width = each(F64.from_bits(1), 1e-20, 580.0, F64.max_value())
   size = Extent { width, height: each(F64.from_bits(1), 16.0, 380.0, F64.max_value()) }
-  sizes = Map.of(subjects_of(venn.lay_out(sets, canvas)), subject => (copy subject, size))
-  expect_caption_rules(venn.lay_out_with_captions(sets, canvas, _ => size), sizes, canvas)
+  result = with_every_caption(sets, padded_screen, _ => size)
+  expect subjects_of(result.diagram) == subjects_of(venn.lay_out(sets, padded_screen))
 }
 
 test "a lone callout is about as near as any place on a grid, and is left out only if none is free" (

@@ -2,7 +2,7 @@
 
 import random
 import venn { Canvas, Extent, Sets }
-import ./helpers/caption_checks { expect_caption_rules, subjects_of }
+import ./helpers/caption_checks { with_every_caption }
 
 const poster = Canvas { width: 800.0, height: 600.0 }
 
@@ -35,11 +35,6 @@ test "when twelve sets overlap every way, all that circles can't show is reporte
 test "captions keep their rules among many sets, with room to spare or far too little" {
   (sets, width, is_crowded) = each((runs(300, 10), 8.0, false), (runs(20, 8), 300.0, true))
   size = Extent { width, height: width / 4.0 }
-  result = venn.lay_out_with_captions(sets, poster, _ => size)
-  expect_caption_rules(
-    result,
-    Map.of(subjects_of(result.diagram), subject => (copy subject, size)),
-    poster,
-  )
+  result = with_every_caption(sets, poster, _ => size)
   expect result.captions.any(caption => caption.placement is :left_out(_)) == is_crowded
 }

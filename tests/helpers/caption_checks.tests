@@ -7,20 +7,29 @@ import venn {
 }
 import ./distances { cross, passes_through }
 
-fn ordinary_size(subject: Subject) -> Extent {
-  Extent { width: if subject is :name(_) { 100.0 } else { 50.0 }, height: 16.0 }
+// Asks for every caption, and checks that they keep the rules.
+pub fn with_every_caption(
+  sets: Sets,
+  canvas: Canvas,
+  size_of: pure fn(Subject) -> Extent,
+  options: Options = Options {},
+) -> Captioned {
+  result = venn.lay_out_with_captions(sets, canvas, subject => size_of(subject), options)
+  sizes = Map.of(subjects_of(result.diagram), subject => (copy subject, size_of(subject)))
+  expect_caption_rules(result, sizes, canvas)
+  result
 }
 
-// Asks for every caption, and checks that they keep the rules.
 pub fn with_ordinary_captions(
   sets: Sets,
   canvas: Canvas,
   options: Options = Options {},
 ) -> Captioned {
-  result = venn.lay_out_with_captions(sets, canvas, subject => ordinary_size(subject), options)
-  sizes = Map.of(subjects_of(result.diagram), subject => (copy subject, ordinary_size(subject)))
-  expect_caption_rules(result, sizes, canvas)
-  result
+  with_every_caption(sets, canvas, ordinary_size, options)
+}
+
+fn ordinary_size(subject: Subject) -> Extent {
+  Extent { width: if subject is :name(_) { 100.0 } else { 50.0 }, height: 16.0 }
 }
 
 pub fn subjects_of(diagram: Diagram) -> List<Subject> {
@@ -49,14 +58,13 @@ pub fn expect_caption_rules(result: Captioned, sizes: Map<Subject, Extent>, canv
 pub fn clearance(diagram: Diagram, sets: [Text], box: Rect) -> F64 {
   var least = F64.infinity()
   for circle in diagram.circles.filter(circle => circle.radius > 0.0) {
-    (half_width, half_height) = (box.width / 2.0, box.height / 2.0)
-    (dx, dy) = ((box.left + half_width - circle.x).abs(), (box.top + half_height - circle.y).abs())
-    farthest = (dx + half_width).hypot(dy + half_height)
-    nearest = max(dx - half_width, 0.0).hypot(max(dy - half_height, 0.0))
-    least = min(
-      least,
-      if sets.has(circle.name) { circle.radius - farthest } else { nearest - circle.radius },
-    )
+    room = if sets.has(circle.name) {
+      distances.depth_in_circle(box, circle)
+    } else {
+      distances.box_to_circle(box, circle)
+    }
+
+    least = min(least, room)
   }
 
   least

@@ -69,6 +69,13 @@ pub fn box_to_circle(box: Rect, circle: Circle) -> F64 {
   max(dx, 0.0).hypot(max(dy, 0.0)) - circle.radius
 }
 
+// Returns how far inside the rim the box's farthest corner is. It's negative if that's outside.
+pub fn depth_in_circle(box: Rect, circle: Circle) -> F64 {
+  (half_width, half_height) = (box.width / 2.0, box.height / 2.0)
+  (dx, dy) = ((box.left + half_width - circle.x).abs(), (box.top + half_height - circle.y).abs())
+  circle.radius - (dx + half_width).hypot(dy + half_height)
+}
+
 pub fn box_to_box(a: Rect, b: Rect) -> F64 {
   dx = max(a.left - (b.left + b.width), b.left - (a.left + a.width))
   dy = max(a.top - (b.top + b.height), b.top - (a.top + a.height))
