@@ -57,19 +57,19 @@ pub fn fit(
   }
 
   var best_picture = full
-  var best = place(scene_of(sets, canvas, full, min_width), requests)
+  var best = place(sets, Scene.new(canvas, full, min_width), requests)
   if not may_shrink { return (best_picture, captions_on(best, requests)) }
 
   // Shrinking can't bring a missing region into sight.
   most = requests.count(request => not is_hidden(best.scene, request))
   for share in smaller_shares {
-    invariant identical(best.scene, scene_of(sets, canvas, best_picture, min_width))
+    invariant identical(best.scene, Scene.new(canvas, best_picture, min_width))
     invariant best.is_true_to(requests)
 
     if best.marks.size >= most { break }
 
     picture = full.shrunk(sets, canvas, share)
-    page = place(scene_of(sets, canvas, picture, min_width), requests)
+    page = place(sets, Scene.new(canvas, picture, min_width), requests)
     if page.marks.size > best.marks.size {
       best_picture = picture
       best = page
@@ -79,16 +79,11 @@ pub fn fit(
   (best_picture, captions_on(best, requests))
 }
 
-fn scene_of(sets: Sets, canvas: Canvas, picture: Picture, min_width: F64) -> Scene {
-  drawn = report.measure(picture.discs, picture.area_per_item(), min_width)
-  Scene.new(sets, canvas, picture.discs, drawn)
-}
-
-fn place(take scene: Scene, requests: [Request]) -> Page {
+fn place(sets: Sets, take scene: Scene, requests: [Request]) -> Page {
   claim identical(result.scene, old scene) and result.is_true_to(requests)
 
   var page = Page.new(scene)
-  for at, box in inside_boxes(page.scene, requests) {
+  for at, box in inside_boxes(sets, page.scene, requests) {
     invariant identical(page.scene, old scene) and page.is_true_to(requests)
 
     page.add_if_allowed(at, requests[at], box, none)
@@ -116,43 +111,14 @@ fn priority_of(subject: Subject) -> (Int, i128) {
 
 // Returns a caption for each request, in the same order.
 fn captions_on(page: Page, requests: [Request]) -> List<Caption> {
-  claim never_collide(result, page.scene.canvas)
-  claim result.size == requests.size
-    and every i, caption in result { caption.subject == requests[i].subject }
-
   claim if page.is_true_to(requests) {
-    every i, caption in result { keeps_size(caption.placement, requests[i].size) }
-  }
-
-  claim if page.is_true_to(requests) {
-    every i, caption in result {
-      shows_which_set(caption.placement, requests[i].owner, page.scene.discs)
-    }
-  }
-
-  claim every drawn: Map<Members, Drawn> {
-    if page.is_true_to(requests) {
-      every i, caption in result {
-        if page.scene.has_label_from(drawn, requests[i].owner) {
-          is_true_to(caption.placement, requests[i].owner, page.scene.discs, drawn)
-        }
-      }
-    }
-  }
-
-  claim if page.is_true_to(requests)
-      and every request in requests { page.scene.has_label_from(page.scene.drawn, request.owner) } {
-    keep_margins(result, requests, page.scene.drawn) and every i, caption in result {
-      keeps_off_labels(caption.placement, requests[i].owner, page.scene.drawn)
-    }
+    are_right(result, requests, page.scene.canvas, page.scene.discs, page.scene.drawn)
   }
 
   // The margins that the page checked are those of the rule.
   prove if page.is_true_to(requests) {
     every at, mark in page.marks {
-      if page.scene.has_label_from(page.scene.drawn, requests[at].owner) {
-        identical(mark.margin, margin_of(mark.box, requests[at].owner, page.scene.drawn))
-      }
+      identical(mark.margin, margin_of(mark.box, requests[at].owner, page.scene.drawn))
     }
   }
 
@@ -170,5 +136,5 @@ fn captions_on(page: Page, requests: [Request]) -> List<Caption> {
 }
 
 fn is_hidden(scene: Scene, request: Request) -> Bool {
-  request.owner is :region(members) and not scene.labels.has(members)
+  request.owner is :region(members) and scene.label_of(members) is none
 }

@@ -13,7 +13,7 @@ test "the size that places the most captions wins, and the largest of those that
 
   full = draw(sets, canvas)
   pictures = [full] + List.filled_by(6, i => full.shrunk(sets, canvas, F64(95 - 5 * i) / 100.0))
-  pages = pictures.map(picture => place(scene_of(sets, canvas, picture, min_width), requests))
+  pages = pictures.map(picture => place(sets, Scene.new(canvas, picture, min_width), requests))
   best = pages.find_where(page => pages.all(other => other.marks.size <= page.marks.size)) else {
     panic("one has the most")
   }

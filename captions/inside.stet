@@ -1,13 +1,13 @@
 // Finds the captions that fit inside their own regions.
 
 import vectors { vec2 }
-import ../counting/sets { Members }
+import ../counting/sets { Members, Sets }
 import ../geometry/rect { Extent, Rect }
 import ./page { Scene }
 import ./request { Request }
 
 // Returns each box under the position of its request.
-pub fn inside_boxes(scene: Scene, requests: [Request]) -> Map<Int, Rect> {
+pub fn inside_boxes(sets: Sets, scene: Scene, requests: [Request]) -> Map<Int, Rect> {
   claim every at, _ in result { 0 <= at < requests.size }
 
   var boxes = Map<Int, Rect>()
@@ -21,7 +21,11 @@ pub fn inside_boxes(scene: Scene, requests: [Request]) -> Map<Int, Rect> {
   // A count that's stacked under a name moves down from where it would be alone.
   for at, request in requests {
     if request.owner is not :set(_) { continue }
+
+    // A set with no items of its own may still be drawn with room there, but its name stays out.
     home = request.owner.home()
+    if not sets.counts.has(home) { continue }
+
     if requests.find_where(other => other.owner is :region(members) and members == home)
         is some(count) {
       (top, bottom) = stacked_in(scene, home, request.size, requests[count].size) else continue
@@ -37,7 +41,7 @@ pub fn inside_boxes(scene: Scene, requests: [Request]) -> Map<Int, Rect> {
 
 // Returns the box that's centered on a region's label point, if it's wholly in the region.
 fn centered_in(scene: Scene, members: Members, size: Extent) -> Rect? {
-  label = try scene.labels.get(members)
+  label = try scene.label_of(members)
   box = size.around(vec2(label.x, label.y))
   if scene.is_in_region(box, members) { box } else { none }
 }

@@ -2,12 +2,12 @@
 // line or point at the wrong thing, so it takes nothing on trust from the code that proposes them.
 
 import vectors { vec2 }
-import ../counting/sets { Members, Sets }
+import ../counting/sets { Members }
 import ../geometry/disc { Disc, is_on_rim }
 import ../geometry/rect {
   Line, Rect, clears_disc, clears_line, clears_point, clears_rect, is_inside, is_outside,
 }
-import ../layout/canvas { Canvas }
+import ../layout/canvas { Canvas, Picture }
 import ../report { Drawn, Label }
 import ./request { Owner, Request }
 
@@ -17,38 +17,15 @@ pub data Scene {
   discs: List<Disc>,
   // Every region that's drawn, even if it's empty.
   drawn: Map<Members, Drawn>,
-  // The label of each region that can have a caption, since it has items and can be seen.
-  labels: Map<Members, Label>,
 }
 
-pub fn Scene.new(
-  sets: Sets,
-  canvas: Canvas,
-  take discs: List<Disc>,
-  drawn: Map<Members, Drawn>,
-) -> Scene {
-  claim identical(result.canvas, canvas) and identical(result.discs, old discs)
-  claim identical(result.drawn, drawn)
-  claim every members, _ in sets.counts {
-    identical(result.labels.get(members), drawn.get(members)?.label)
-  }
-
-  var labels = Map<Members, Label>()
-  for members, shown in drawn {
-    invariant every other: Members {
-      is_done = sets.counts.has(other) and not _rest.has(other)
-      identical(labels.get(other), if is_done { drawn.get(other)?.label } else { none })
-    }
-
-    if sets.counts.has(members) and shown.label is some(label) { labels[members] = label }
-  }
-
-  Scene { canvas, discs, drawn, labels }
+pub fn Scene.new(canvas: Canvas, picture: Picture, min_width: F64) -> Scene {
+  drawn = report.measure(picture.discs, picture.area_per_item(), min_width)
+  Scene { canvas, discs: picture.discs, drawn }
 }
 
-pub spec fn Scene.has_label_from(self, drawn: Map<Members, Drawn>, owner: Owner) -> Bool {
-  if owner is :region(members) { identical(@labels.get(members), drawn.get(members)?.label) }
-}
+// It's none if the region can't be seen.
+pub fn Scene.label_of(self, members: Members) -> Label? { @drawn.get(members)?.label }
 
 pub fn Scene.is_in_region(self, box: Rect, members: Members) -> Bool {
   claim result == every set, disc in @discs {
@@ -69,7 +46,7 @@ pub fn Scene.target_of(self, owner: Owner) -> Disc? {
   match owner {
     :set(set) => @discs.get(set)
     :region(members) => {
-      label = try @labels.get(members)
+      label = try @label_of(members)
       Disc { center: vec2(label.x, label.y), radius: 0.0 }
     }
   }
@@ -80,7 +57,7 @@ pub fn Scene.target_of(self, owner: Owner) -> Disc? {
 pub fn Scene.margin_for(self, owner: Owner, box: Rect) -> F64 {
   most = min(box.width, box.height) / 8.0
   :region(members) = owner else return most
-  label = @labels.get(members) else return most
+  label = @label_of(members) else return most
   min(most, label.room / 2.0)
 }
 

@@ -88,6 +88,14 @@ test "equal sets have separate callouts to their rim, and an empty set has none"
   expect line_of(result, each(0, 1)).length().is_near(4.0, 1e-6)
 }
 
+test "a name stays out of a region that's drawn though empty, however much room it has" {
+  sets = Sets.from_items([("a", [1, 2]), ("b", [1]), ("c", [2])])
+  result = captioned(sets, padded_screen, sized(16.0), none)
+  own = result.diagram.regions[0]
+  expect own.sets == ["a"] and own.wanted == 0 and own.label is some(label) and label.room > 16.0
+  expect summary(result)[0] == "a called out"
+}
+
 test "a name's line doesn't end beside another rim" {
   // Four sets that overlap every way, of which some have a crossing at the side of their rim.
   var rng = random.new(u32(each(0..40)))
