@@ -3,7 +3,7 @@
 
 import ../geometry/disc { Disc, Point }
 import ../geometry/rect { Line, Rect }
-import ./page { Mark, Page }
+import ./page { Leader, Mark, Page }
 import ./request { Request }
 
 // The canvas is cut into this many steps each way, for the places that are tried.
@@ -126,7 +126,7 @@ fn Search.rows(self) -> List<F64> {
   }
 
   for _, mark in @page.marks {
-    if mark.line is not none {
+    if mark.leader is not none {
       tops.extend([mark.box.top - space - height, mark.box.bottom() + space])
     }
   }
@@ -167,12 +167,12 @@ fn Search.taken_spans(self, top: F64) -> List<Span> {
   row = Span { low: top, high: top + @request.size.height }
   band = row.widened(@gap)
   for _, mark in @page.marks {
-    line = mark.line else continue
+    Leader { line, margin } = mark.leader else continue
     if mark.box.top < band.high and band.low < mark.box.bottom() {
       spans.push(Span { low: mark.box.left - @gap, high: mark.box.right() + @gap })
     }
 
-    space = max(@gap, mark.margin + @rounding)
+    space = max(@gap, margin + @rounding)
     if part_between(line, row.widened(space)) is some(part) { spans.push(part.widened(space)) }
   }
 
@@ -234,5 +234,5 @@ fn Search.line_from(self, from: Point) -> Line? {
 }
 
 fn Search.allows(self, box: Rect, line: Line) -> Bool {
-  @page.allows(@request, Mark { box, line, margin: @margin })
+  @page.allows(@request, Mark { box, leader: Leader { line, margin: @margin } })
 }

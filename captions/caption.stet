@@ -118,15 +118,17 @@ fn captions_on(page: Page, requests: [Request]) -> List<Caption> {
   // The margins that the page checked are those of the rule.
   prove if page.is_true_to(requests) {
     every at, mark in page.marks {
-      identical(mark.margin, margin_of(mark.box, requests[at].owner, page.scene.drawn))
+      if mark.leader is some(leader) {
+        identical(leader.margin, margin_of(mark.box, requests[at].owner, page.scene.drawn))
+      }
     }
   }
 
   List.filled_by(requests.size, at => Caption {
     subject: requests[at].subject,
     placement: match page.marks.get(at) {
-      some(mark) => if mark.line is some(line) {
-        :callout(mark.box, line)
+      some(mark) => if mark.leader is some(leader) {
+        :callout(mark.box, leader.line)
       } else {
         :inside(mark.box)
       }

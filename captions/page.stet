@@ -61,16 +61,19 @@ pub fn Scene.margin_for(self, owner: Owner, box: Rect) -> F64 {
   min(most, label.room / 2.0)
 }
 
-// A caption that's placed. It's a callout if it has a line, and the margin is that line's.
-pub data Mark { box: Rect, line: Line?, margin: F64 }
+// A caption that's placed. It's a callout if it has a leader.
+pub data Mark { box: Rect, leader: Leader? }
+
+// A callout's line, and how far it has to stay from what's around it.
+pub data Leader { line: Line, margin: F64 }
 
 pub fn Scene.is_true_to(self, request: Request, mark: Mark) -> Bool {
   if mark.box.width != request.size.width or mark.box.height != request.size.height { return false }
-  line = mark.line else return @is_in_region(mark.box, request.owner.home())
+  Leader { line, margin } = mark.leader else return @is_in_region(mark.box, request.owner.home())
   target = @target_of(request.owner) else return false
   mark.box.has_on_edge(line.from)
     and is_on_rim(line.to, target)
-    and @is_off_other_labels(request.owner, line, mark.margin)
+    and @is_off_other_labels(request.owner, line, margin)
     and @discs.all(disc => is_outside(mark.box, disc))
     and not (request.owner is :set(set) and @could_name_another(set, mark.box, line))
 }
@@ -96,20 +99,20 @@ fn Scene.is_off_other_labels(self, owner: Owner, line: Line, margin: F64) -> Boo
   })
 }
 
-pub fn Mark.line_misses(self, box: Rect) -> Bool { @line?.misses(box) else true }
+pub fn Mark.line_misses(self, box: Rect) -> Bool { @leader?.line.misses(box) else true }
 
 pub fn Mark.is_clear_of(self, other: Mark) -> Bool {
   @box.misses(other.box)
     and @line_misses(other.box)
     and other.line_misses(@box)
-    and not (@line is some(line) and other.line is some(other_line) and not line.avoids(other_line))
+    and not (@leader is some(own) and other.leader is some(its) and not own.line.avoids(its.line))
 }
 
 pub fn Mark.keeps_margin_from(self, other: Mark) -> Bool {
-  line = @line else return true
-  if not clears_rect(line, other.box, @margin) { return false }
-  other_line = other.line else return true
-  clears_line(line, other_line, min(@margin, other.margin))
+  own = @leader else return true
+  if not clears_rect(own.line, other.box, own.margin) { return false }
+  its = other.leader else return true
+  clears_line(own.line, its.line, min(own.margin, its.margin))
 }
 
 // Each mark is under the position of its request.
@@ -127,7 +130,9 @@ pub spec fn Page.is_true_to(self, requests: [Request]) -> Bool {
   every at, mark in @marks {
     0 <= at < requests.size
       and @scene.is_true_to(requests[at], mark)
-      and identical(mark.margin, @scene.margin_for(requests[at].owner, mark.box))
+      and if mark.leader is some(leader) {
+        identical(leader.margin, @scene.margin_for(requests[at].owner, mark.box))
+      }
   }
 }
 
@@ -141,6 +146,7 @@ pub fn Page.allows(self, request: Request, mark: Mark) -> Bool {
 }
 
 pub fn Page.add_if_allowed(edit self, at: Int, request: Request, box: Rect, line: Line?) {
-  mark = Mark { box, line, margin: @scene.margin_for(request.owner, box) }
+  leader = line.map(each => Leader { line: each, margin: @scene.margin_for(request.owner, box) })
+  mark = Mark { box, leader }
   if @allows(request, mark) { @marks[at] = mark }
 }
