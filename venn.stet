@@ -12,10 +12,8 @@ must not panic
 import vectors { vec2 }
 import ./captions/caption
 import ./captions/request
-import ./captions/rules {
-  can_be_asked_for, is_subject_of, is_true_to, keeps_margin, keeps_off_labels, keeps_size,
-  never_collide, shows_which_set,
-}
+import ./captions/rules { are_right, can_be_asked_for, is_subject_of, keeps_size }
+import ./captions/scene { Scene }
 import ./counting/sets as counting
 import ./geometry/disc { Disc }
 import ./geometry/rect
@@ -227,45 +225,14 @@ pub fn lay_out_with_captions(
     every each in result.captions { keeps_size(each.placement, size_of(each.subject)) }
   }
 
-  claim if succeeds { never_collide(result.captions, canvas) }
-
-  // No caption points at the wrong thing, or gives the wrong reason, for the returned circles.
+  // The captions keep every rule in captions/rules.stet, on the circles that are returned. A
+  // request says which set or region its caption is for.
   claim if succeeds {
     discs = discs_of(result.diagram.circles)
     drawn = report.measure(discs, result.diagram.area_per_item, options.min_width_on(canvas))
-    every each in result.captions {
-      any owner: request.Owner {
-        is_subject_of(each.subject, owner, sets) and is_true_to(each.placement, owner, discs, drawn)
-      }
-    }
-  }
-
-  // Every line keeps its margin from the other captions' boxes and lines.
-  claim if succeeds {
-    discs = discs_of(result.diagram.circles)
-    drawn = report.measure(discs, result.diagram.area_per_item, options.min_width_on(canvas))
-    every i, each in result.captions {
-      every j, other in result.captions {
-        i == j or any owner: request.Owner, other_owner: request.Owner {
-          is_subject_of(each.subject, owner, sets)
-            and is_subject_of(other.subject, other_owner, sets)
-            and keeps_margin(each.placement, owner, other.placement, other_owner, drawn)
-        }
-      }
-    }
-  }
-
-  // Every line keeps off the other regions' label points, and a name that's beside another set's
-  // circle has a line that can be seen.
-  claim if succeeds {
-    discs = discs_of(result.diagram.circles)
-    drawn = report.measure(discs, result.diagram.area_per_item, options.min_width_on(canvas))
-    every each in result.captions {
-      any owner: request.Owner {
-        is_subject_of(each.subject, owner, sets)
-          and keeps_off_labels(each.placement, owner, drawn)
-          and shows_which_set(each.placement, owner, discs)
-      }
+    any asked: List<request.Request> {
+      (every each in asked { is_subject_of(each.subject, each.owner, sets) })
+        and are_right(result.captions, asked, Scene { canvas, discs, drawn })
     }
   }
 

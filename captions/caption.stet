@@ -6,12 +6,10 @@ import ../layout/canvas { Canvas, Picture }
 import ../report { Drawn }
 import ./callout { find_callout }
 import ./inside { inside_boxes }
-import ./page { Page, Scene }
+import ./page { Page }
 import ./request { Request, Subject }
-import ./rules {
-  are_right, is_subject_of, is_true_to, keep_margins, keeps_off_labels, keeps_size, margin_of,
-  never_collide, shows_which_set,
-}
+import ./rules { are_right, is_subject_of, margin_of }
+import ./scene { Scene }
 
 pub type Reason =
   // The caption is the count of a region that's missing.
@@ -50,11 +48,7 @@ pub fn fit(
 ) -> (Picture, List<Caption>) {
   claim may_shrink or identical(result.0, full)
   claim if full.is_to_scale(sets) { result.0.is_to_scale(sets) }
-  claim if report.measure(result.0.discs, result.0.area_per_item(), min_width) returns drawn {
-    if every request in requests { is_subject_of(request.subject, request.owner, sets) } {
-      are_right(result.1, requests, canvas, result.0.discs, drawn)
-    }
-  }
+  claim are_right(result.1, requests, Scene.new(canvas, result.0, min_width))
 
   var best_picture = full
   var best = place(sets, Scene.new(canvas, full, min_width), requests)
@@ -64,7 +58,7 @@ pub fn fit(
   most = requests.count(request => not is_hidden(best.scene, request))
   for share in smaller_shares {
     invariant identical(best.scene, Scene.new(canvas, best_picture, min_width))
-    invariant best.is_true_to(requests)
+    invariant best.answers(requests)
 
     if best.marks.size >= most { break }
 
@@ -80,11 +74,11 @@ pub fn fit(
 }
 
 fn place(sets: Sets, take scene: Scene, requests: [Request]) -> Page {
-  claim identical(result.scene, old scene) and result.is_true_to(requests)
+  claim identical(result.scene, old scene) and result.answers(requests)
 
   var page = Page.new(scene)
   for at, box in inside_boxes(sets, page.scene, requests) {
-    invariant identical(page.scene, old scene) and page.is_true_to(requests)
+    invariant identical(page.scene, old scene) and page.answers(requests)
 
     page.add_if_allowed(at, requests[at], box, none)
   }
@@ -111,15 +105,13 @@ fn priority_of(subject: Subject) -> (Int, i128) {
 
 // Returns a caption for each request, in the same order.
 fn captions_on(page: Page, requests: [Request]) -> List<Caption> {
-  claim if page.is_true_to(requests) {
-    are_right(result, requests, page.scene.canvas, page.scene.discs, page.scene.drawn)
-  }
+  claim if page.answers(requests) { are_right(result, requests, page.scene) }
 
   // The margins that the page checked are those of the rule.
-  prove if page.is_true_to(requests) {
+  prove if page.answers(requests) {
     every at, mark in page.marks {
       if mark.leader is some(leader) {
-        identical(leader.margin, margin_of(mark.box, requests[at].owner, page.scene.drawn))
+        identical(leader.margin, margin_of(mark.box, requests[at].owner, page.scene))
       }
     }
   }

@@ -3,8 +3,8 @@
 import vectors { vec2 }
 import ../counting/sets { Members, Sets }
 import ../geometry/rect { Extent, Rect }
-import ./page { Scene }
 import ./request { Request }
+import ./scene { Scene }
 
 // Returns each box under the position of its request.
 pub fn inside_boxes(sets: Sets, scene: Scene, requests: [Request]) -> Map<Int, Rect> {

@@ -1,15 +1,16 @@
-// Says what it means for captions to be right, for the claims about them.
+// Says what it means for captions to be right, for the claims about them. `lay_out_with_captions`
+// claims `are_right`. Each rule for a placed caption is enforced by the check of the same name in
+// page.stet, which is written separately so that one slip can't change both.
 
 import vectors { vec2 }
-import ../counting/sets { Members, Sets }
-import ../geometry/disc { Disc, is_on_rim }
+import ../counting/sets { Sets }
+import ../geometry/disc { is_on_rim }
 import ../geometry/rect {
   Extent, Line, Rect, clears_disc, clears_line, clears_point, clears_rect, is_inside, is_outside,
 }
-import ../layout/canvas { Canvas }
-import ../report { Drawn }
 import ./caption { Caption, Placement }
 import ./request { Owner, Request, Subject }
+import ./scene { Scene }
 
 // The subject is the name of this set, or the exact count of this region, which has items.
 pub spec fn is_subject_of(subject: Subject, owner: Owner, sets: Sets) -> Bool {
@@ -29,40 +30,33 @@ pub spec fn can_be_asked_for(subject: Subject, sets: Sets) -> Bool {
 }
 
 // There's a caption for each request, and it keeps every rule below.
-pub spec fn are_right(
-  captions: [Caption],
-  requests: [Request],
-  canvas: Canvas,
-  discs: [Disc],
-  drawn: Map<Members, Drawn>,
-) -> Bool {
-  captions.size == requests.size
-    and never_collide(captions, canvas)
-    and keep_margins(captions, requests, drawn)
-    and every i, caption in captions {
-      caption.subject == requests[i].subject
-        and keeps_size(caption.placement, requests[i].size)
-        and is_true_to(caption.placement, requests[i].owner, discs, drawn)
-        and keeps_off_labels(caption.placement, requests[i].owner, drawn)
-        and shows_which_set(caption.placement, requests[i].owner, discs)
-    }
-}
-
-pub spec fn never_collide(captions: [Caption], canvas: Canvas) -> Bool {
-  every i, caption in captions {
-    is_on_canvas(caption.placement, canvas)
-      and every j, other in captions { i == j or keeps_off(caption.placement, other.placement) }
+pub spec fn are_right(captions: [Caption], requests: [Request], scene: Scene) -> Bool {
+  captions.size == requests.size and every i, caption in captions {
+    (placement, owner) = (caption.placement, requests[i].owner)
+    caption.subject == requests[i].subject
+      and gives_true_reason(placement, owner, scene)
+      and is_on_canvas(placement, scene)
+      and (if placement is :callout(box, _) { line_misses(placement, box) })
+      and answers(placement, requests[i], scene)
+      and every j, other in captions {
+        if i != j {
+          avoids_collision(placement, other.placement)
+            and line_clears_caption(placement, owner, other.placement, requests[j].owner, scene)
+        }
+      }
   }
 }
 
-pub spec fn keeps_size(placement: Placement, size: Extent?) -> Bool {
-  size is some(asked) and match placement {
-    :inside(box) | :callout(box, _) => box.width == asked.width and box.height == asked.height
-    :left_out(_) => true
-  }
+// A caption that's left out says "can't be seen" just if it's the count of a region with no label.
+// It has no mark to check, and `captions_on` gives the reason.
+spec fn gives_true_reason(placement: Placement, owner: Owner, scene: Scene) -> Bool {
+  :left_out(reason) = placement else return true
+  is_missing = owner is :region(members) and scene.drawn.get(members)?.label is none
+  (reason is :cant_be_seen) == is_missing
 }
 
-spec fn is_on_canvas(placement: Placement, canvas: Canvas) -> Bool {
+spec fn is_on_canvas(placement: Placement, scene: Scene) -> Bool {
+  canvas = scene.canvas
   match placement {
     :inside(box) | :callout(box, _) => box.left >= canvas.padding
       and box.top >= canvas.padding
@@ -72,15 +66,16 @@ spec fn is_on_canvas(placement: Placement, canvas: Canvas) -> Bool {
   }
 }
 
+spec fn line_misses(placement: Placement, box: Rect) -> Bool {
+  if placement is :callout(_, line) { line.misses(box) }
+}
+
 // Neither the box nor the line of one caption runs into those of another.
-spec fn keeps_off(placement: Placement, other: Placement) -> Bool {
+spec fn avoids_collision(placement: Placement, other: Placement) -> Bool {
   (if placement is :inside(box) | :callout(box, _)
       and other is :inside(other_box) | :callout(other_box, _) {
-    are_apart(box, other_box)
+    are_apart(box, other_box) and line_misses(placement, other_box) and line_misses(other, box)
   })
-    and (if placement is :callout(_, line) and other is :inside(box) | :callout(box, _) {
-      line.misses(box)
-    })
     and if placement is :callout(_, line) and other is :callout(_, other_line) {
       line.avoids(other_line)
     }
@@ -93,100 +88,71 @@ spec fn are_apart(a: Rect, b: Rect) -> Bool {
     or b.top + b.height <= a.top
 }
 
-pub spec fn keep_margins(
-  captions: [Caption],
-  requests: [Request],
-  drawn: Map<Members, Drawn>,
-) -> Bool {
-  captions.size == requests.size and every i, caption in captions {
-    every j, other in captions {
-      i == j
-        or keeps_margin(
-          caption.placement,
-          requests[i].owner,
-          other.placement,
-          requests[j].owner,
-          drawn,
-        )
-    }
-  }
-}
-
 // A line stays its margin away from another caption's box, and the smaller of their margins away
 // from its line.
-pub spec fn keeps_margin(
+spec fn line_clears_caption(
   placement: Placement,
   owner: Owner,
   other: Placement,
   other_owner: Owner,
-  drawn: Map<Members, Drawn>,
+  scene: Scene,
 ) -> Bool {
   :callout(box, line) = placement else return true
-  margin = margin_of(box, owner, drawn)
+  margin = margin_of(box, owner, scene)
   match other {
     :inside(other_box) => clears_rect(line, other_box, margin)
     :callout(other_box, other_line) => clears_rect(line, other_box, margin)
-      and clears_line(line, other_line, min(margin, margin_of(other_box, other_owner, drawn)))
+      and clears_line(line, other_line, min(margin, margin_of(other_box, other_owner, scene)))
     :left_out(_) => true
   }
 }
 
-// From every other region's label point, whether or not it has items, a line stays away by its
-// margin or half that point's room, whichever is less.
-pub spec fn keeps_off_labels(
-  placement: Placement,
-  owner: Owner,
-  drawn: Map<Members, Drawn>,
-) -> Bool {
-  :callout(box, line) = placement else return true
-  every members, shown in drawn {
-    if shown.label is some(label) and not (owner is :region(own) and own == members) {
-      clears_point(
-        line,
-        vec2(label.x, label.y),
-        min(margin_of(box, owner, drawn), label.room / 2.0),
-      )
-    }
-  }
-}
-
-pub spec fn margin_of(box: Rect, owner: Owner, drawn: Map<Members, Drawn>) -> F64 {
+pub spec fn margin_of(box: Rect, owner: Owner, scene: Scene) -> F64 {
   eighth = min(box.width, box.height) / 8.0
-  if owner is :region(members) and drawn.get(members)?.label is some(label) {
+  if owner is :region(members) and scene.drawn.get(members)?.label is some(label) {
     min(eighth, label.room / 2.0)
   } else {
     eighth
   }
 }
 
-// If a name's box is nearer to another set's circle than a quarter of its shorter side, its line is
-// at least that long.
-pub spec fn shows_which_set(placement: Placement, owner: Owner, discs: [Disc]) -> Bool {
-  :callout(box, line) = placement else return true
-  :set(own) = owner else return true
-  quarter = min(box.width, box.height) / 4.0
-  every set, disc in discs {
-    set == own or clears_disc(box, disc, quarter) or line.length() >= quarter
+// The caption has the size that was asked for, and can't be taken for another set's or region's.
+spec fn answers(placement: Placement, request: Request, scene: Scene) -> Bool {
+  keeps_size(placement, request.size)
+    and line_clears_labels(placement, request.owner, scene)
+    and points_at_owner(placement, request.owner, scene)
+    and shows_which_set(placement, request.owner, scene)
+}
+
+pub spec fn keeps_size(placement: Placement, size: Extent?) -> Bool {
+  size is some(asked) and match placement {
+    :inside(box) | :callout(box, _) => box.width == asked.width and box.height == asked.height
+    :left_out(_) => true
   }
 }
 
-// The caption is in its owner's region, points at its owner, or gives the true reason for neither.
-pub spec fn is_true_to(
-  placement: Placement,
-  owner: Owner,
-  discs: [Disc],
-  drawn: Map<Members, Drawn>,
-) -> Bool {
-  is_missing = owner is :region(members) and drawn.get(members)?.label is none
+// From every other region's label point, whether or not it has items, a line stays away by its
+// margin or half that point's room, whichever is less.
+spec fn line_clears_labels(placement: Placement, owner: Owner, scene: Scene) -> Bool {
+  :callout(box, line) = placement else return true
+  margin = margin_of(box, owner, scene)
+  every members, shown in scene.drawn {
+    if shown.label is some(label) and not (owner is :region(own) and own == members) {
+      clears_point(line, vec2(label.x, label.y), min(margin, label.room / 2.0))
+    }
+  }
+}
+
+// The box is wholly in its owner's region, or is outside every circle with a line to its owner.
+spec fn points_at_owner(placement: Placement, owner: Owner, scene: Scene) -> Bool {
   match placement {
-    :inside(box) => every set, disc in discs {
+    :inside(box) => every set, disc in scene.discs {
       if is_among(set, owner) { is_inside(box, disc) } else { is_outside(box, disc) }
     }
-    :callout(box, line) => (every disc in discs { is_outside(box, disc) })
+    :callout(box, line) => (every disc in scene.discs { is_outside(box, disc) })
       and box.has_on_edge(line.from)
-      and line.misses(box)
-      and ends_at(line, owner, discs, drawn)
-    :left_out(reason) => (reason is :cant_be_seen) == is_missing
+      and ends_at(line, owner, scene)
+    :left_out(_) => true
   }
 }
 
@@ -197,10 +163,22 @@ spec fn is_among(set: Int, owner: Owner) -> Bool {
   }
 }
 
-spec fn ends_at(line: Line, owner: Owner, discs: [Disc], drawn: Map<Members, Drawn>) -> Bool {
+spec fn ends_at(line: Line, owner: Owner, scene: Scene) -> Bool {
   match owner {
-    :set(set) => discs.get(set) is some(disc) and is_on_rim(line.to, disc)
-    :region(members) =>
-      drawn.get(members)?.label is some(label) and line.to.x == label.x and line.to.y == label.y
+    :set(set) => scene.discs.get(set) is some(disc) and is_on_rim(line.to, disc)
+    :region(members) => scene.drawn.get(members)?.label is some(label)
+      and line.to.x == label.x
+      and line.to.y == label.y
+  }
+}
+
+// If a name's box is nearer to another set's circle than a quarter of its shorter side, its line is
+// at least that long.
+spec fn shows_which_set(placement: Placement, owner: Owner, scene: Scene) -> Bool {
+  :callout(box, line) = placement else return true
+  :set(own) = owner else return true
+  quarter = min(box.width, box.height) / 4.0
+  every set, disc in scene.discs {
+    set == own or clears_disc(box, disc, quarter) or line.length() >= quarter
   }
 }

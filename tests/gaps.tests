@@ -4,7 +4,7 @@ import random
 import vectors { vec2 }
 import venn { Canvas, Caption, Diagram, Line, Rect, Subject }
 import ./helpers/canvases { padded_square }
-import ./helpers/caption_checks { keeps_margin, keeps_off_labels, with_ordinary_captions }
+import ./helpers/caption_checks { line_clears_caption, line_clears_labels, with_ordinary_captions }
 import ./helpers/combinations { SetCount }
 import ./helpers/distances { passes_through }
 import ./helpers/generators { audience }
@@ -50,8 +50,8 @@ fn place_with_gap(diagram: Diagram, caption: Caption, others: [Caption]) -> Rect
         }
 
         moved = Caption { ..caption, placement: :callout(box, line) }
-        if keeps_off_labels(diagram, moved, -spare)
-            and others.all(other => keeps_margin(diagram, moved, other, -spare)) {
+        if line_clears_labels(diagram, moved, -spare)
+            and others.all(other => line_clears_caption(diagram, moved, other, -spare)) {
           return box
         }
       }

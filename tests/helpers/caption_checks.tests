@@ -46,9 +46,9 @@ pub fn expect_caption_rules(result: Captioned, sizes: Map<Subject, Extent>, canv
   expect_no_collisions(result.captions, canvas, rounding)
   for i, caption in result.captions {
     expect_right_place(result.diagram, sizes, caption, rounding)
-    expect keeps_off_labels(result.diagram, caption, rounding)
+    expect line_clears_labels(result.diagram, caption, rounding)
     for j, other in result.captions {
-      expect i == j or keeps_margin(result.diagram, caption, other, rounding)
+      expect i == j or line_clears_caption(result.diagram, caption, other, rounding)
     }
   }
 }
@@ -194,7 +194,12 @@ fn margin_of(diagram: Diagram, subject: Subject, box: Rect) -> F64 {
 }
 
 // Whether a caption's line keeps its margin from another's box and line.
-pub fn keeps_margin(diagram: Diagram, caption: Caption, other: Caption, rounding: F64) -> Bool {
+pub fn line_clears_caption(
+  diagram: Diagram,
+  caption: Caption,
+  other: Caption,
+  rounding: F64,
+) -> Bool {
   :callout(box, line) = caption.placement else return true
   other_box = box_of(other) else return true
   margin = margin_of(diagram, caption.subject, box)
@@ -205,7 +210,7 @@ pub fn keeps_margin(diagram: Diagram, caption: Caption, other: Caption, rounding
     >= min(margin, margin_of(diagram, other.subject, other_box)) - rounding
 }
 
-pub fn keeps_off_labels(diagram: Diagram, caption: Caption, rounding: F64) -> Bool {
+pub fn line_clears_labels(diagram: Diagram, caption: Caption, rounding: F64) -> Bool {
   :callout(box, line) = caption.placement else return true
   margin = margin_of(diagram, caption.subject, box)
   diagram.regions.all(region => {
