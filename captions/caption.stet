@@ -6,7 +6,7 @@ import ../layout/canvas { Canvas, Picture }
 import ../report { Drawn }
 import ./callout { find_callout }
 import ./inside { inside_boxes }
-import ./page { Page }
+import ./page { Mark, Page }
 import ./request { Request, Subject }
 import ./rules { are_right, is_subject_of, margin_of }
 import ./scene { Scene }
@@ -52,13 +52,13 @@ pub fn fit(
 
   var best_picture = full
   var best = place(sets, Scene.new(canvas, full, min_width), requests)
-  if not may_shrink { return (best_picture, captions_on(best, requests)) }
+  if not may_shrink { return (best_picture, captions_on(best)) }
 
   // Shrinking can't bring a missing region into sight.
   most = requests.count(request => not is_hidden(best.scene, request))
   for share in smaller_shares {
     invariant identical(best.scene, Scene.new(canvas, best_picture, min_width))
-    invariant best.answers(requests)
+    invariant identical(best.requests, requests)
 
     if best.marks.size >= most { break }
 
@@ -70,26 +70,24 @@ pub fn fit(
     }
   }
 
-  (best_picture, captions_on(best, requests))
+  (best_picture, captions_on(best))
 }
 
 fn place(sets: Sets, take scene: Scene, requests: [Request]) -> Page {
-  claim identical(result.scene, old scene) and result.answers(requests)
+  claim identical(result.scene, old scene) and identical(result.requests, requests)
 
-  var page = Page.new(scene)
+  var page = Page.new(scene, requests)
   for at, box in inside_boxes(sets, page.scene, requests) {
-    invariant identical(page.scene, old scene) and page.answers(requests)
+    invariant identical(page.scene, old scene) and identical(page.requests, requests)
 
-    page.add_if_allowed(at, requests[at], box, none)
+    page.add_if_allowed(at, box, none)
   }
 
   waiting = List
     .filled_by(requests.size, at => at)
     .filter(at => not page.marks.has(at) and not is_hidden(page.scene, requests[at]))
   for at in waiting.sorted_by(at => priority_of(requests[at].subject)) {
-    if find_callout(page, requests[at]) is some((box, line)) {
-      page.add_if_allowed(at, requests[at], box, line)
-    }
+    if find_callout(page, requests[at]) is some((box, line)) { page.add_if_allowed(at, box, line) }
   }
 
   page
@@ -104,29 +102,29 @@ fn priority_of(subject: Subject) -> (Int, i128) {
 }
 
 // Returns a caption for each request, in the same order.
-fn captions_on(page: Page, requests: [Request]) -> List<Caption> {
-  claim if page.answers(requests) { are_right(result, requests, page.scene) }
+fn captions_on(page: Page) -> List<Caption> {
+  claim are_right(result, page.requests, page.scene)
 
   // The margins that the page checked are those of the rule.
-  prove if page.answers(requests) {
-    every at, mark in page.marks {
-      if mark.leader is some(leader) {
-        identical(leader.margin, margin_of(mark.box, requests[at].owner, page.scene))
-      }
+  prove every at, mark in page.marks {
+    if mark.leader is some(leader) {
+      identical(leader.margin, margin_of(mark.box, page.requests[at].owner, page.scene))
     }
   }
 
-  List.filled_by(requests.size, at => Caption {
-    subject: requests[at].subject,
-    placement: match page.marks.get(at) {
-      some(mark) => if mark.leader is some(leader) {
-        :callout(mark.box, leader.line)
-      } else {
-        :inside(mark.box)
-      }
-      none => :left_out(if is_hidden(page.scene, requests[at]) { :cant_be_seen } else { :no_room })
-    },
+  List.filled_by(page.requests.size, at => {
+    Caption {
+      subject: page.requests[at].subject,
+      placement: placement_of(page.requests[at], page.marks.get(at), page.scene),
+    }
   })
+}
+
+fn placement_of(request: Request, mark: Mark?, scene: Scene) -> Placement {
+  Mark { box, leader } =
+    mark else return :left_out(if is_hidden(scene, request) { :cant_be_seen } else { :no_room })
+
+  if leader?.line is some(line) { :callout(box, line) } else { :inside(box) }
 }
 
 fn is_hidden(scene: Scene, request: Request) -> Bool {

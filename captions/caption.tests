@@ -19,5 +19,5 @@ test "the size that places the most captions wins, and the largest of those that
   }
 
   expect fit(sets, canvas, full, min_width, requests, may_shrink: true)
-    == (pictures[best], captions_on(pages[best], requests))
+    == (pictures[best], captions_on(pages[best]))
 }

@@ -16,28 +16,34 @@ pub data Mark { box: Rect, leader: Leader? }
 // A callout's line, and how far it has to stay from what's around it.
 pub data Leader { line: Line, margin: F64 }
 
-// Each mark is under the position of its request.
-pub type Page { pub readonly scene: Scene, pub readonly marks: Map<Int, Mark> }
+// Each mark is under the position of its request, and has passed every check.
+pub type Page {
+  pub readonly scene: Scene,
+  pub readonly requests: [Request],
+  pub readonly marks: Map<Int, Mark>,
+}
   claim every _, mark in @marks { mark.is_on_canvas(@scene) and mark.line_misses(mark.box) }
   claim every i, mark in @marks {
     every j, other in @marks {
       i == j or (mark.avoids_collision(other) and mark.line_clears_caption(other))
     }
   }
-
-pub fn Page.new(take scene: Scene) -> Page { Page { scene, marks: Map() } }
-
-pub spec fn Page.answers(self, requests: [Request]) -> Bool {
-  every at, mark in @marks {
-    0 <= at < requests.size
-      and mark.answers(requests[at], @scene)
+  claim every at, mark in @marks {
+    0 <= at < @requests.size
+      and mark.answers(@requests[at], @scene)
       and if mark.leader is some(leader) {
-        identical(leader.margin, @scene.margin_for(requests[at].owner, mark.box))
+        identical(leader.margin, @scene.margin_for(@requests[at].owner, mark.box))
       }
   }
+
+pub fn Page.new(take scene: Scene, requests: [Request]) -> Page {
+  Page { scene, requests, marks: Map() }
 }
 
-pub fn Page.add_if_allowed(edit self, at: Int, request: Request, box: Rect, line: Line?) {
+pub fn Page.add_if_allowed(edit self, at: Int, box: Rect, line: Line?) {
+  require 0 <= at < @requests.size
+
+  request = @requests[at]
   leader = line.map(each => Leader { line: each, margin: @scene.margin_for(request.owner, box) })
   mark = Mark { box, leader }
   if @allows(request, mark) { @marks[at] = mark }

@@ -48,7 +48,7 @@ pub spec fn are_right(captions: [Caption], requests: [Request], scene: Scene) ->
 }
 
 // A caption that's left out says "can't be seen" just if it's the count of a region with no label.
-// It has no mark to check, and `captions_on` gives the reason.
+// It has no mark to check, and `placement_of` gives the reason.
 spec fn gives_true_reason(placement: Placement, owner: Owner, scene: Scene) -> Bool {
   :left_out(reason) = placement else return true
   is_missing = owner is :region(members) and scene.drawn.get(members)?.label is none
