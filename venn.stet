@@ -55,6 +55,9 @@ claim Options {}.tolerance == 0.05
   and Options {}.area_per_item is none
 
 fn Options.min_width_on(self, canvas: Canvas) -> F64 {
+  // Both calls' claims use this function, so it's this claim that holds them to the default.
+  claim identical(result, @min_width else (min(canvas.width, canvas.height) / 1000.0))
+
   @min_width else (min(canvas.width, canvas.height) / 1000.0)
 }
 
@@ -105,22 +108,9 @@ pub fn lay_out(sets: Sets, canvas: Canvas, options: Options = Options {}) -> Dia
         and fails :area_per_item_too_large | :area_per_item_too_small)
   }
 
-  claim if succeeds { result.circles.map(circle => circle.name) == sets.names }
-
-  // Each radius is worked out from its own set's exact size, and one scale that they all share.
+  // The circles are to one scale, and every region is reported as they show it.
   claim if succeeds {
-    any scale: F64 {
-      identical(result.area_per_item, scale * scale) and every set, circle in result.circles {
-        is_radius_for(circle.radius, sets.size_of(set), scale)
-      }
-    }
-  }
-
-  // So each circle's area is in proportion to its set's size, to 14 digits.
-  claim if succeeds and is_ordinary(result.area_per_item) {
-    every set, circle in result.circles {
-      has_area_for(circle.radius, sets.size_of(set), result.area_per_item)
-    }
+    result.is_faithful(sets, options.min_width_on(canvas), options.tolerance)
   }
 
   // A chosen scale is the one that's reported and drawn, but for rounding.
@@ -143,44 +133,8 @@ pub fn lay_out(sets: Sets, canvas: Canvas, options: Options = Options {}) -> Dia
     }
   }
 
-  claim if succeeds { result.regions.sum(region => region.wanted) == sets.total }
-  claim if succeeds {
-    every region in result.regions { report.is_judged_fairly(region, options.tolerance) }
-  }
-
-  claim if succeeds {
-    every members, count in sets.counts {
-      any region in result.regions {
-        region.sets == counting.names_of(sets.names, members) and region.wanted == count
-      }
-    }
-  }
-
-  // Whatever the returned circles are measured to leave out, or to make up, is reported.
-  claim if succeeds {
-    drawn =
-      report.measure(discs_of(result.circles), result.area_per_item, options.min_width_on(canvas))
-    every members in sets.counts.keys() + drawn.keys() {
-      sets.counts.has(members) == drawn.has(members) or any region in result.regions {
-        region.sets == counting.names_of(sets.names, members)
-          and region.fault is some(:missing | :drawn_though_empty)
-      }
-    }
-  }
-
-  // Each region has the size and the label that were measured for it, on the returned circles.
-  claim if succeeds {
-    thinnest = options.min_width else (min(canvas.width, canvas.height) / 1000.0)
-    drawn = report.measure(discs_of(result.circles), result.area_per_item, thinnest)
-    report.is_report_of(result.regions, sets, drawn)
-  }
-
-  diagram_of(
-    sets,
-    full_picture(sets, canvas, options),
-    options.min_width_on(canvas),
-    options.tolerance,
-  )
+  picture = full_picture(sets, canvas, options)
+  diagram_of(sets, picture, options.min_width_on(canvas), options.tolerance)
 }
 
 pub data Captioned {
@@ -328,25 +282,34 @@ fn diagram_of(sets: Sets, picture: drawing.Picture, min_width: F64, tolerance: F
   Diagram { circles, regions, area_per_item: picture.area_per_item() }
 }
 
-// This sums up what `lay_out` claims of its diagram.
+// This is what both calls claim of every diagram that they return.
 spec fn Diagram.is_faithful(self, sets: Sets, min_width: F64, tolerance: F64) -> Bool {
+  @is_to_scale(sets) and @reports_every_region(sets, min_width, tolerance)
+}
+
+// Each set has a circle, whose radius is worked out from the set's exact size and one scale that
+// they all share. So each circle's area is in proportion to its set's size, to 14 digits.
+spec fn Diagram.is_to_scale(self, sets: Sets) -> Bool {
   @circles.map(circle => circle.name) == sets.names
     and (any scale: F64 {
       identical(@area_per_item, scale * scale)
         and every set, circle in @circles { is_radius_for(circle.radius, sets.size_of(set), scale) }
     })
-    and (if is_ordinary(@area_per_item) {
+    and if is_ordinary(@area_per_item) {
       every set, circle in @circles {
         has_area_for(circle.radius, sets.size_of(set), @area_per_item)
       }
-    })
-    and @regions.sum(region => region.wanted) == sets.total
-    and (every region in @regions { report.is_judged_fairly(region, tolerance) })
-    and report.is_report_of(
-      @regions,
-      sets,
-      report.measure(discs_of(@circles), @area_per_item, min_width),
-    )
+    }
+}
+
+// Each region that has items or is drawn is listed, with its exact count, the size and the label
+// that are measured on these circles, and the fault that follows from those. So whatever the
+// circles leave out, or make up, is reported.
+spec fn Diagram.reports_every_region(self, sets: Sets, min_width: F64, tolerance: F64) -> Bool {
+  drawn = report.measure(discs_of(@circles), @area_per_item, min_width)
+  @regions.sum(region => region.wanted) == sets.total
+    and report.is_report_of(@regions, sets, drawn)
+    and every region in @regions { report.is_judged_fairly(region, tolerance) }
 }
 
 fn discs_of(circles: [Circle]) -> List<Disc> {
