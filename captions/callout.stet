@@ -2,6 +2,7 @@
 // first. In each it works out just where the box is clear, so it finds room that's a tight fit.
 
 import ../geometry/disc { Disc, Point }
+import ../geometry/interval { Interval, StepCount }
 import ../geometry/rect { Line, Rect }
 import ./page { Leader, Mark, Page }
 import ./request { Request }
@@ -20,19 +21,14 @@ const detour_share = 2.0
 // This share of the canvas's longer side keeps rounding from making shapes that touch overlap.
 const rounding_share = 1e-14
 
-type StepCount = Size where it > 0
-
-// A stretch of one axis.
-data Span { low: F64, high: F64 }
-
 data Search {
   page: read Page,
   request: read Request,
   target: Disc,
   margin: F64,
   // Where the box's left and top can be, for it to be on the canvas.
-  lefts: Span,
-  tops: Span,
+  lefts: Interval,
+  tops: Interval,
   step_count: StepCount = steps,
   gap: F64,
   rounding: F64,
@@ -67,21 +63,8 @@ fn Search.close_up(self, longest: F64) -> Search {
   Search { ..self, lefts, tops, step_count: close_steps }
 }
 
-fn starts_of(length: F64, side: F64, padding: F64) -> Span {
-  Span { low: padding, high: max(padding, side - padding - length) }
-}
-
-fn Span.has(self, at: F64) -> Bool { @low <= at <= @high }
-fn Span.nearest_to(self, at: F64) -> F64 { max(@low, min(at, @high)) }
-fn Span.widened(self, extra: F64) -> Span { Span { low: @low - extra, high: @high + extra } }
-
-fn Span.part_within(self, low: F64, high: F64) -> Span {
-  Span { low: @nearest_to(low), high: @nearest_to(high) }
-}
-
-// Returns the points that cut it into this many equal steps.
-fn Span.stops(self, count: StepCount) -> List<F64> {
-  List.filled_by(count - 1, i => @low + (@high - @low) * F64(i + 1) / F64(count))
+fn starts_of(length: F64, side: F64, padding: F64) -> Interval {
+  Interval { low: padding, high: max(padding, side - padding - length) }
 }
 
 // Returns the callout whose line costs least, of those whose line is shorter than the limit.
@@ -94,9 +77,9 @@ fn Search.shortest(self, limit: F64) -> (Rect, Line)? {
   for top in @rows() {
     if @distance_to_row(top, @target.center) - @target.radius >= min(limit, to_beat) { break }
 
-    for span in @free_spans(top) {
-      ends: List<F64> = [span.nearest_to(centered.left), span.low, span.high]
-      for left in ends + columns.filter(column => span.has(column)) {
+    for free in @free_lefts(top) {
+      ends: List<F64> = [free.nearest_to(centered.left), free.low, free.high]
+      for left in ends + columns.filter(column => free.has(column)) {
         box = size.at(left, top)
         line = @line_for(box, min(limit, to_beat)) else continue
         cost = @cost_of(line)
@@ -141,54 +124,54 @@ fn Search.distance_to_row(self, top: F64, point: Point) -> F64 {
 }
 
 // Returns where the box's left can be in this row, with its gap from every disc and callout.
-fn Search.free_spans(self, top: F64) -> List<Span> {
-  var spans = List<Span>(), low = @lefts.low
-  for taken in @taken_spans(top).sorted_by(span => span.low) {
-    high = min(taken.low - @request.size.width, @lefts.high)
-    if low <= high { spans.push(Span { low, high }) }
-    low = max(low, taken.high)
+fn Search.free_lefts(self, top: F64) -> List<Interval> {
+  var free = List<Interval>(), low = @lefts.low
+  for obstacle in @obstacles(top).sorted_by(each => each.low) {
+    high = min(obstacle.low - @request.size.width, @lefts.high)
+    if low <= high { free.push(Interval { low, high }) }
+    low = max(low, obstacle.high)
   }
 
-  if low <= @lefts.high { spans.push(Span { low, high: @lefts.high }) }
-  spans
+  if low <= @lefts.high { free.push(Interval { low, high: @lefts.high }) }
+  free
 }
 
 // Returns the stretches of a row that no part of the box can be in.
-fn Search.taken_spans(self, top: F64) -> List<Span> {
-  var spans = List<Span>()
+fn Search.obstacles(self, top: F64) -> List<Interval> {
+  var obstacles = List<Interval>()
   for disc in @page.scene.discs {
     (reach, distance) = (disc.radius + @gap, @distance_to_row(top, disc.center))
     if disc.radius > 0.0 and distance < reach {
       half = ((reach - distance) * (reach + distance)).sqrt()
-      spans.push(Span { low: disc.center.x - half, high: disc.center.x + half })
+      obstacles.push(Interval { low: disc.center.x - half, high: disc.center.x + half })
     }
   }
 
-  row = Span { low: top, high: top + @request.size.height }
+  row = Interval { low: top, high: top + @request.size.height }
   band = row.widened(@gap)
   for _, mark in @page.marks {
     Leader { line, margin } = mark.leader else continue
     if mark.box.top < band.high and band.low < mark.box.bottom() {
-      spans.push(Span { low: mark.box.left - @gap, high: mark.box.right() + @gap })
+      obstacles.push(Interval { low: mark.box.left - @gap, high: mark.box.right() + @gap })
     }
 
     space = max(@gap, margin + @rounding)
-    if part_between(line, row.widened(space)) is some(part) { spans.push(part.widened(space)) }
+    if part_between(line, row.widened(space)) is some(part) { obstacles.push(part.widened(space)) }
   }
 
-  spans
+  obstacles
 }
 
 // Returns the xs of the part of a line that's between two ys.
-fn part_between(line: Line, band: Span) -> Span? {
+fn part_between(line: Line, band: Interval) -> Interval? {
   Line { from, to } = line
   if max(from.y, to.y) <= band.low or band.high <= min(from.y, to.y) { return none }
   if from.y == to.y {
-    return Span { low: min(from.x, to.x), high: max(from.x, to.x) }
+    return Interval { low: min(from.x, to.x), high: max(from.x, to.x) }
   }
 
   (a, b) = (x_at(line, band.nearest_to(from.y)), x_at(line, band.nearest_to(to.y)))
-  Span { low: min(a, b), high: max(a, b) }
+  Interval { low: min(a, b), high: max(a, b) }
 }
 
 fn x_at(line: Line, y: F64) -> F64 {
