@@ -18,6 +18,9 @@ const close_steps = 256
 const gap_share = 0.25
 const detour_share = 2.0
 
+// A name's line that ends within this many gaps of another rim could be taken for that set's.
+const doubtful_gaps = 4.0
+
 // This share of the canvas's longer side keeps rounding from making shapes that touch overlap.
 const rounding_share = 1e-14
 
@@ -25,35 +28,53 @@ data Search {
   page: read Page,
   request: read Request,
   target: Disc,
-  margin: F64,
   // Where the box's left and top can be, for it to be on the canvas.
   lefts: Interval,
   tops: Interval,
   step_count: StepCount = steps,
+  // How far the box stands from circles and other callouts. It's 0 in a tight search.
   gap: F64,
+  // How far the line has to stay from what's around it.
+  line_margin: F64,
+  // An allowance that's far too small to see, so that shapes which touch don't overlap.
   rounding: F64,
 }
 
+// Finds the nearest place where the box fits at all, and then looks for one with a gap that's no
+// more than the detour further.
 pub fn find_callout(page: Page, request: Request) -> (Rect, Line)? {
+  tight = try tight_search(page, request)
+  (box, line) = try tight.shortest(F64.infinity())
+
+  side = min(request.size.width, request.size.height)
+  roomy = Search { ..tight, gap: gap_share * side }
+  longest = line.length() + detour_share * side
+  if roomy.shortest(longest) is some(with_gap) { return with_gap }
+
+  // The only room for a gap may be in a pocket that lies between two rows.
+  if roomy.close_up(longest).shortest(longest) is some(in_pocket) { return in_pocket }
+
+  // A callout with no gap is better than none.
+  (box, line)
+}
+
+// Returns a search of the whole canvas, in which the box may touch what's around it. It's none if
+// there's nothing to point at, or the box is too large for the canvas.
+fn tight_search(page: Page, request: Request) -> Search? {
   target = try page.scene.target_of(request.owner)
   (canvas, size) = (page.scene.canvas, request.size)
   in_corner = size.at(canvas.padding, canvas.padding)
   if not canvas.holds(in_corner) { return none }
 
-  margin = page.scene.margin_for(request.owner, in_corner)
+  line_margin = page.scene.margin_for(request.owner, in_corner)
   rounding = rounding_share * max(canvas.width, canvas.height)
   lefts = starts_of(size.width + rounding, canvas.width, canvas.padding)
   tops = starts_of(size.height + rounding, canvas.height, canvas.padding)
-  tight = Search { page, request, target, margin, lefts, tops, gap: rounding, rounding }
-  (box, line) = try tight.shortest(F64.infinity())
-
-  side = min(size.width, size.height)
-  roomy = Search { ..tight, gap: rounding + gap_share * side }
-  longest = line.length() + detour_share * side
-
-  // The only room for a gap may be in a pocket that lies between two rows.
-  roomy.shortest(longest) else roomy.close_up(longest).shortest(longest) else (box, line)
+  Search { page, request, target, lefts, tops, gap: 0.0, line_margin, rounding }
 }
+
+// Returns how far the box is kept from things, so that it still has its gap after rounding.
+fn Search.clearance(self) -> F64 { @rounding + @gap }
 
 // Returns a finer search, of just the places from which a line of this length could get there.
 fn Search.close_up(self, longest: F64) -> Search {
@@ -101,16 +122,18 @@ fn Search.shortest(self, limit: F64) -> (Rect, Line)? {
 // way.
 fn Search.rows(self) -> List<F64> {
   height = @request.size.height
-  space = @gap + @rounding
+
+  // A row at just the clearance could be rounded to within it.
+  offset = @clearance() + @rounding
   var tops: List<F64> = [@target.center.y - height / 2.0, @tops.low, @tops.high]
   for disc in @page.scene.discs {
-    reach = disc.radius + space
+    reach = disc.radius + offset
     tops.extend([disc.center.y - reach - height, disc.center.y + reach])
   }
 
   for _, mark in @page.marks {
     if mark.leader is not none {
-      tops.extend([mark.box.top - space - height, mark.box.bottom() + space])
+      tops.extend([mark.box.top - offset - height, mark.box.bottom() + offset])
     }
   }
 
@@ -138,9 +161,10 @@ fn Search.free_lefts(self, top: F64) -> List<Interval> {
 
 // Returns the stretches of a row that no part of the box can be in.
 fn Search.obstacles(self, top: F64) -> List<Interval> {
+  clearance = @clearance()
   var obstacles = List<Interval>()
   for disc in @page.scene.discs {
-    (reach, distance) = (disc.radius + @gap, @distance_to_row(top, disc.center))
+    (reach, distance) = (disc.radius + clearance, @distance_to_row(top, disc.center))
     if disc.radius > 0.0 and distance < reach {
       half = ((reach - distance) * (reach + distance)).sqrt()
       obstacles.push(Interval { low: disc.center.x - half, high: disc.center.x + half })
@@ -148,15 +172,21 @@ fn Search.obstacles(self, top: F64) -> List<Interval> {
   }
 
   row = Interval { low: top, high: top + @request.size.height }
-  band = row.widened(@gap)
+  band = row.widened(clearance)
   for _, mark in @page.marks {
     Leader { line, margin } = mark.leader else continue
     if mark.box.top < band.high and band.low < mark.box.bottom() {
-      obstacles.push(Interval { low: mark.box.left - @gap, high: mark.box.right() + @gap })
+      obstacles.push(Interval {
+        low: mark.box.left - clearance,
+        high: mark.box.right() + clearance,
+      })
     }
 
-    space = max(@gap, margin + @rounding)
-    if part_between(line, row.widened(space)) is some(part) { obstacles.push(part.widened(space)) }
+    // Even a box with no gap has to stay out of the other line's margin.
+    from_line = max(clearance, margin + @rounding)
+    if part_between(line, row.widened(from_line)) is some(part) {
+      obstacles.push(part.widened(from_line))
+    }
   }
 
   obstacles
@@ -179,15 +209,18 @@ fn x_at(line: Line, y: F64) -> F64 {
   from.x + (to.x - from.x) * ((y - from.y) / (to.y - from.y))
 }
 
-// A line costs its length. A name's costs up to four gaps more if it ends near another rim, where a
-// reader could take it for that set's.
+// A line costs its length. A name's costs more the nearer it ends to another rim, by up to
+// `doubtful_gaps` gaps. A tight search has no gap, so there that's only a trace of rounding, and
+// the shortest line wins wherever it ends.
 fn Search.cost_of(self, line: Line) -> F64 {
   if @request.owner is :region(_) { return line.length() }
 
+  most_doubt = doubtful_gaps * @clearance()
   var doubt = 0.0
   for disc in @page.scene.discs {
     if disc.radius > 0.0 and disc != @target {
-      doubt = max(doubt, 4.0 * @gap - ((line.to - disc.center).length() - disc.radius).abs())
+      from_rim = ((line.to - disc.center).length() - disc.radius).abs()
+      doubt = max(doubt, most_doubt - from_rim)
     }
   }
 
@@ -217,5 +250,5 @@ fn Search.line_from(self, from: Point) -> Line? {
 }
 
 fn Search.allows(self, box: Rect, line: Line) -> Bool {
-  @page.allows(@request, Mark { box, leader: Leader { line, margin: @margin } })
+  @page.allows(@request, Mark { box, leader: Leader { line, margin: @line_margin } })
 }
