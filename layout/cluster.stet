@@ -228,12 +228,15 @@ pub data Span { near: F64, far: F64 }
 // How much too far a distance is. It's negative if the distance is too near.
 pub fn Span.excess(self, distance: F64) -> F64 { distance - distance.clamp(@near, @far) }
 
+// Rims that shouldn't cross are well clear at this share of the smaller radius.
+const rim_gap_share = 0.15
+
 // Where two circles look best: their overlap is exact, and rims that shouldn't cross are well
 // clear.
 pub fn Cluster.ideal_span(self, a: Size, b: Size) -> Span {
   require a < @size(), b < @size()
 
-  gap = 0.15 * min(@radii[a], @radii[b])
+  gap = rim_gap_share * min(@radii[a], @radii[b])
   match @ties[a][b] {
     :apart => Span { near: @radii[a] + @radii[b] + gap, far: F64.infinity() }
     :nested => {

@@ -21,6 +21,17 @@ const parted_pull = 0.1
 // A nudge moves a circle by about this share of its radius.
 const nudge_share = 0.1
 
+// A score under this is perfect but for rounding, so no other start could do better.
+const perfect_score = 1e-12
+
+// The work of one attempt grows faster than the square of the number of circles, so the attempts
+// times that square are kept to this budget. There's always one, and never more than the most.
+const work_budget = 1500
+const most_attempts = 24
+
+// What's done to the circles after they're placed one by one, and before they're refined.
+type StartKind = as_placed | relaxed | nudged_and_relaxed
+
 // Refining only finds the best arrangement near its start, so this tries several starts. The same
 // cluster always gets the same answer.
 pub fn arrange(cluster: Cluster) -> List<Disc> {
@@ -33,15 +44,7 @@ pub fn arrange(cluster: Cluster) -> List<Disc> {
   // Any arrangement beats this pile, unless its score is NaN. Even then, every circle has a center.
   var best = List.filled(cluster.size(), vec2(0.0, 0.0)), best_score = F64.infinity()
   for attempt in 0..attempts_for(cluster.size()) {
-    biases = List.filled_by(cluster.size(), _ => rng.normal().exp())
-    var start = place(cluster, placing_order(cluster, attempt % cluster.size(), biases))
-
-    // Relaxing usually helps, but it leads many starts to the same place.
-    if attempt % 2 == 0 {
-      // The first isn't nudged, so that a chain stays straight.
-      if attempt > 0 { start = nudged(cluster, start, edit rng) }
-      start = relax(cluster, start)
-    }
+    start = start_for(cluster, attempt, edit rng)
 
     // Refining can lose a small region that the start had, so the start competes too.
     for centers in [copy start, refine(cluster, start)] {
@@ -52,17 +55,37 @@ pub fn arrange(cluster: Cluster) -> List<Disc> {
       }
     }
 
-    if best_score < 1e-12 { break }
+    if best_score < perfect_score { break }
   }
 
   cluster.discs(best)
 }
 
-// The work of one attempt grows faster than the square of the number of circles.
 fn attempts_for(circles: Size) -> Int {
   proved require circles > 0
 
-  (1500 / circles / circles).clamp(1, 24)
+  (work_budget / circles / circles).clamp(1, most_attempts)
+}
+
+// Each attempt places the circles in a new order, and they take turns to come first.
+fn start_for(cluster: Cluster, attempt: Size, edit rng: random.Rng) -> List<Point> {
+  claim result.size == cluster.size()
+
+  biases = List.filled_by(cluster.size(), _ => rng.normal().exp())
+  placed = place(cluster, placing_order(cluster, attempt % cluster.size(), biases))
+  match start_kind(attempt) {
+    :as_placed => placed
+    :relaxed => relax(cluster, placed)
+    :nudged_and_relaxed => relax(cluster, nudged(cluster, placed, edit rng))
+  }
+}
+
+fn start_kind(attempt: Size) -> StartKind {
+  // The first isn't nudged, so that a chain stays straight.
+  if attempt == 0 { return :relaxed }
+
+  // Relaxing usually helps, but it leads many starts to the same place, so half go without.
+  if attempt % 2 == 0 { :nudged_and_relaxed } else { :as_placed }
 }
 
 // Placing often puts every center on one line. Every pull is then along that line too, so a ring
