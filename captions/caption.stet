@@ -77,11 +77,7 @@ fn place(sets: Sets, take scene: Scene, requests: [Request]) -> Page {
   claim identical(result.scene, old scene) and identical(result.requests, requests)
 
   var page = Page.new(scene, requests)
-  for at, box in inside_boxes(sets, page.scene, requests) {
-    invariant identical(page.scene, old scene) and identical(page.requests, requests)
-
-    page.add_if_allowed(at, box, none)
-  }
+  for at, box in inside_boxes(sets, page.scene, requests) { page.add_if_allowed(at, box, none) }
 
   waiting = List
     .filled_by(requests.size, at => at)
